@@ -1,0 +1,51 @@
+// These tests call the real Go code.
+
+fn refusal(document: [u8]) -> Text {
+  _ = Xml.parse(document, 3) catch e { return "{e.line}: {e.message}" }
+  "accepted"
+}
+
+test "elements come with their attributes, children and lines" {
+  root = Xml.parse("<?xml version='1.0'?>\n<a>\n<!-- note -->\n<b id='R&amp;D'/></a>\n", 3)
+  attributes: List<Attribute> = [Attribute { name: "id", value: "R&D" }]
+  child = Element { name: "b", line: 4, attributes, children: [] }
+  expect root == Element { name: "a", line: 2, attributes: [], children: [child] }
+}
+
+test "a byte-order mark, namespaces and schema hints are passed over" {
+  schema = "xmlns:xsi='http://www.w3.org/2001/XMLSchema-instance' xsi:schemaLocation='a.xsd'"
+  root = Xml.parse("\u{feff}<n:a xmlns='urn:x' xmlns:n='urn:n' {schema}/>", 3)
+  expect root == Element { name: "a", line: 1, attributes: [], children: [] }
+}
+
+test "Latin-1 is converted" {
+  document = concat(["<?xml version='1.0' encoding='iso-8859-1'?><a id='PI", [0xd1], "A'/>"])
+  expect Xml.parse(document, 3).attributes[0].value == "PIÑA"
+}
+
+test "malformed XML is refused, with its line" {
+  expect refusal("") == "1: there's no XML element"
+  expect refusal("<a>\n<b></a>") == "2: element <b> closed by </a>"
+  expect refusal("<a>\n<b/>") == "2: unexpected EOF"
+  expect refusal(concat(["<a id='", [0xd1], "'/>"])) == "1: invalid UTF-8"
+  expect refusal("<?xml version='1.0' encoding='KOI8-R'?><a/>")
+    == "1: the encoding has to be UTF-8, US-ASCII or ISO-8859-1"
+}
+
+test "what Go's decoder would let pass unseen is refused" {
+  expect refusal("<a/>\n<a/>") == "2: there's a second root element"
+  expect refusal("<a id='1' id='2'/>") == "1: <a> has the attribute id twice"
+  expect refusal("<a>\n\ncarton id='1'/></a>") == "3: there's text outside a tag"
+  expect refusal("<!DOCTYPE a [<!ATTLIST a id CDATA '1'>]><a/>") == "1: a DOCTYPE isn't supported"
+}
+
+test "the depth is limited" {
+  expect refusal("<a><a><a/></a></a>") == "accepted"
+  expect refusal("<a>".repeat(100_000)) == "1: elements are nested more than 3 deep"
+}
+
+test "a damaged document is read or refused, without a panic" (position: u8, new_byte: u8) {
+  var document = copy "<?xml version='1.0' encoding='UTF-8'?><a x='&amp;'><b/><!-- c --></a>".bytes
+  document[Int(position) % document.size] = new_byte
+  _ = refusal(document)
+}
