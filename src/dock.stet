@@ -1,0 +1,67 @@
+// The cartons that were received, and the pallet that each is on now.
+import ./freight { Carton, pieces_in }
+import ./refusal { Refusal, Source }
+
+pub data Move { at: Moment, carton: Text, from: Text, to: Text, source: Source }
+
+pub type Dock { pub readonly cartons: Map<Text, Carton> }
+  claim every id, carton in @cartons { carton.id == id }
+
+pub fn Dock.receive(cartons: [Carton]) -> Dock {
+  claim if succeeds { result.cartons.values() == cartons }
+
+  var by_id = Map<Text, Carton>()
+  for carton in cartons {
+    if by_id.get(carton.id) is some(first) {
+      fail refusal.repeated("carton {carton.id}", first.source, carton.source)
+    }
+
+    by_id[carton.id] = carton
+  }
+
+  Dock { cartons: by_id }
+}
+
+// Applies the moves in the order given.
+pub fn Dock.repack(edit self, moves: [Move]) {
+  // **Repacking never changes the number of pieces.**
+  claim pieces_in(@cartons.values()) == pieces_in((old @cartons).values())
+
+  // No carton appears or disappears, and only its pallet changes.
+  claim @cartons.keys() == (old @cartons).keys()
+  claim if succeeds {
+    every id, carton in old @cartons {
+      @cartons.get(id) == Carton { ..carton, pallet: last_pallet(carton, moves) }
+    }
+  }
+
+  for done, move in moves {
+    invariant every id, carton in old @cartons {
+      @cartons.get(id) == Carton { ..carton, pallet: last_pallet(carton, moves[..done]) }
+    }
+
+    @apply(move)
+  }
+}
+
+// The pallet that the carton's last move put it on, or else the one that it came on.
+pub spec fn last_pallet(carton: Carton, moves: [Move]) -> Text {
+  last = moves.last() else return carton.pallet
+  if last.carton == carton.id { last.to } else { last_pallet(carton, moves[..moves.size - 1]) }
+}
+
+fn Dock.apply(edit self, move: Move) {
+  claim succeeds == ((old @cartons).get(move.carton) is some(carton) and carton.pallet == move.from)
+
+  edit carton = @cartons.get(move.carton) else fail Refusal {
+    source: move.source,
+    message: "carton {move.carton} is on no shipping notice",
+  }
+
+  if carton.pallet != move.from {
+    message = "carton {carton.id} was on pallet {carton.pallet} at that time, not on {move.from}"
+    fail Refusal { source: move.source, message }
+  }
+
+  carton.pallet = move.to
+}

@@ -1,0 +1,16 @@
+// The things that pass through the dock. Every quantity here is in single pieces.
+import ./refusal { Source }
+
+pub type Pieces = Int where it >= 0
+
+// A two-letter code, such as MX.
+pub type Country = Text where it.size == 2 and it.bytes.all(letter => letter is 'A'..='Z')
+
+// So many pieces of one article, as a shipping notice or an invoice declares them.
+pub data Goods { invoice: Text, sku: Text, origin: Country, pieces: Pieces }
+
+pub data Carton { id: Text, notice: Text, pallet: Text, items: List<Goods>, source: Source }
+
+pub spec fn pieces_in(cartons: [Carton]) -> Int {
+  cartons.sum(carton => carton.items.sum(goods => goods.pieces))
+}
