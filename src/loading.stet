@@ -1,0 +1,89 @@
+// Which trailer each carton leaves on.
+import ./freight { Carton }
+import ./refusal { Refusal, Source }
+
+pub data Trailer { id: Text, pallets: List<Text>, source: Source }
+
+pub type Place = trailer(Text) | dock
+
+Place is Shown {
+  fn text(self) -> Text {
+    match self {
+      :trailer(id) => "trailer {id}"
+      :dock => "the dock"
+    }
+  }
+}
+
+pub data Load { place: Place, cartons: List<Carton> }
+
+// Returns a load for each trailer, and then one for what remains at the dock.
+pub fn load(cartons: [Carton], trailers: [Trailer]) -> List<Load> {
+  // **Every carton ends up on exactly one trailer, or remains at the dock.**
+  claim if succeeds {
+    every carton: Carton {
+      result.sum(each => each.cartons.count_of(carton)) == cartons.count_of(carton)
+    }
+  }
+
+  // A trailer takes just the cartons on the pallets that it lists.
+  claim if succeeds {
+    result.size == trailers.size + 1 and result[trailers.size].place == :dock
+  }
+
+  claim if succeeds {
+    every at, trailer in trailers {
+      result[at].place == :trailer(trailer.id)
+        and result[at].cartons == cartons.filter(carton => trailer.pallets.has(carton.pallet))
+    }
+  }
+
+  trailer_of = trailers_by_pallet(trailers)
+  var loads = trailers.map(trailer => Load { place: :trailer(trailer.id), cartons: [] })
+  loads.push(Load { place: :dock, cartons: [] })
+  for done, carton in cartons {
+    invariant every at, trailer in trailers {
+      loads[at].cartons == cartons[..done].filter(each => trailer.pallets.has(each.pallet))
+    }
+
+    loads[trailer_of.get(carton.pallet) else trailers.size].cartons.push(carton)
+  }
+
+  loads
+}
+
+// Returns the position of the trailer that lists each pallet.
+fn trailers_by_pallet(trailers: [Trailer]) -> Map<Text, Size> {
+  claim if succeeds {
+    every pallet, at in result { at < trailers.size and trailers[at].pallets.has(pallet) }
+  }
+
+  claim if succeeds {
+    every at, trailer in trailers { trailer.pallets.all(pallet => result.get(pallet) == at) }
+  }
+
+  var trailer_of = Map<Text, Size>()
+  for at, trailer in trailers {
+    for pallet in trailer.pallets {
+      if trailer_of.get(pallet) is some(first) {
+        message = "pallet {pallet} is already listed for trailer {trailers[first].id}"
+        fail Refusal { source: trailer.source, message }
+      }
+
+      trailer_of[pallet] = at
+    }
+  }
+
+  trailer_of
+}
+
+// A pallet that a trailer lists, but that never arrived or was emptied at the dock.
+pub data EmptyPallet { trailer: Text, pallet: Text }
+
+pub fn empty_pallets(cartons: [Carton], trailers: [Trailer]) -> List<EmptyPallet> {
+  in_use = Set.of(cartons.map(carton => carton.pallet))
+  trailers.flat_map(trailer => {
+    empty = trailer.pallets.filter(pallet => not in_use.has(pallet))
+    empty.map(pallet => EmptyPallet { trailer: trailer.id, pallet })
+  })
+}
