@@ -1,0 +1,117 @@
+// Reads the four kinds of document, whose formats README.md gives.
+import ./dock { Move }
+import ./freight { Carton, Goods }
+import ./loading { Trailer }
+import ./node { Node }
+import ./pack_sizes { PackSizes }
+import ./refusal { Refusal, Source }
+import ./xml { Xml }
+
+// The formats go four deep. The slack lets a misplaced element be refused by its name.
+const max_depth = 16
+
+pub data Document { kind: Text, id: Text, source: Source, contents: Contents }
+
+pub type Contents =
+  | notice(List<Pallet>)
+  | invoice(List<InvoiceLine>)
+  | repacking(List<Move>)
+  | trailer(Trailer)
+
+pub data Pallet { id: Text, cartons: List<Carton>, source: Source }
+pub data InvoiceLine { number: Text, goods: Goods, source: Source }
+
+pub fn read(file: Str, bytes: [u8]) -> Document {
+  element = Xml.parse(bytes, max_depth) catch e {
+    fail Refusal { source: Source { file, line: e.line }, message: e.message }
+  }
+
+  root = Node(file, element)
+  contents: Contents = match root.name() {
+    "shipping-notice" => :notice(read_notice(root))
+    "invoice" => :invoice(read_invoice(root))
+    "repacking" => :repacking(read_repacking(root))
+    "trailer" => :trailer(read_trailer(root))
+    else => fail root.refusal(
+      "<{root.name()}> isn't <shipping-notice>, <invoice>, <repacking> or <trailer>"
+    )
+  }
+
+  Document { kind: root.name(), id: root.text("id"), source: root.source(), contents }
+}
+
+// What a shipping notice says about all of its cartons.
+data NoticeHeader { id: Text, invoice: Text, sizes: PackSizes }
+
+fn read_notice(notice: Node) -> List<Pallet> {
+  notice.allow(["id", "invoice"], children: ["pack", "pallet"])
+  header = NoticeHeader {
+    id: notice.text("id"),
+    invoice: notice.text("invoice"),
+    sizes: PackSizes.read(notice),
+  }
+
+  notice.children("pallet").map(pallet => read_pallet(pallet, header))
+}
+
+fn read_pallet(pallet: Node, header: NoticeHeader) -> Pallet {
+  pallet.allow(["id"], children: ["carton"])
+  id = pallet.text("id")
+  cartons = pallet.children("carton").map(carton => read_carton(carton, id, header))
+  Pallet { id, cartons, source: pallet.source() }
+}
+
+fn read_carton(carton: Node, pallet: Str, header: NoticeHeader) -> Carton {
+  carton.allow(["id"], children: ["item"])
+  id = carton.text("id")
+  items = carton.children("item").map(item => {
+    item.allow(["sku", "quantity", "unit", "origin", "invoice"])
+    invoice = if item.has("invoice") { item.text("invoice") } else { header.invoice }
+    read_goods(item, invoice, header.sizes, least: 1)
+  })
+
+  Carton { id, notice: header.id, pallet, items, source: carton.source() }
+}
+
+fn read_invoice(invoice: Node) -> List<InvoiceLine> {
+  invoice.allow(["id"], children: ["pack", "line"])
+  id = invoice.text("id")
+  sizes = PackSizes.read(invoice)
+  invoice.children("line").map(line => {
+    line.allow(["number", "sku", "quantity", "unit", "origin"])
+
+    // An invoice may show a back-ordered article with a quantity of 0.
+    goods = read_goods(line, id, sizes, least: 0)
+    InvoiceLine { number: line.text("number"), goods, source: line.source() }
+  })
+}
+
+fn read_goods(node: Node, invoice: Str, sizes: PackSizes, least: Size) -> Goods {
+  sku = node.text("sku")
+  pieces = sizes.convert(node, sku, node.number("quantity", least), node.text("unit"))
+  Goods { invoice, sku, origin: node.country("origin"), pieces }
+}
+
+fn read_repacking(repacking: Node) -> List<Move> {
+  repacking.allow(["id"], children: ["move"])
+  repacking.children("move").map(move => {
+    move.allow(["at", "carton", "from", "to"])
+    Move {
+      at: move.moment("at"),
+      carton: move.text("carton"),
+      from: move.text("from"),
+      to: move.text("to"),
+      source: move.source(),
+    }
+  })
+}
+
+fn read_trailer(trailer: Node) -> Trailer {
+  trailer.allow(["id"], children: ["pallet"])
+  pallets = trailer.children("pallet").map(pallet => {
+    pallet.allow(["id"])
+    pallet.text("id")
+  })
+
+  Trailer { id: trailer.text("id"), pallets, source: trailer.source() }
+}

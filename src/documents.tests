@@ -1,0 +1,83 @@
+import ./samples { bolts, on_line }
+
+fn contents_of(text: Str) -> Contents { read("test.xml", text).contents }
+
+fn why_refused(text: Str) -> Text {
+  _ = read("test.xml", text) catch e { return "{e.source.line}: {e.message}" }
+  "accepted"
+}
+
+fn notice_of(item: Str) -> Text {
+  "<shipping-notice id='N1' invoice='I1'><pallet id='P1'><carton id='C1'>\n{item}"
+    + "</carton></pallet></shipping-notice>"
+}
+
+test "a shipping notice nests items in cartons and pallets" {
+  notice = """
+    <shipping-notice id="N1" invoice="I1">
+      <pack sku="BOLT" unit="box" contains="50" of="piece"/>
+      <pallet id="P1">
+        <carton id="C1">
+          <item sku="BOLT" quantity="2" unit="box" origin="MX"/>
+          <item sku="BOLT" quantity="3" unit="piece" origin="CN" invoice="I2"/>
+        </carton>
+        <carton id="C2"/>
+      </pallet>
+    </shipping-notice>
+    """
+  items: List<Goods> = [bolts(100), Goods { ..bolts(3, "CN"), invoice: "I2" }]
+  cartons: List<Carton> = [
+    Carton { id: "C1", notice: "N1", pallet: "P1", items, source: on_line(4) },
+    Carton { id: "C2", notice: "N1", pallet: "P1", items: [], source: on_line(8) },
+  ]
+  expect contents_of(notice) == :notice([Pallet { id: "P1", cartons, source: on_line(3) }])
+}
+
+test "an invoice has its own pack sizes, and may have a line for nothing" {
+  invoice = """
+    <invoice id="I1">
+      <pack sku="BOLT" unit="box" contains="12" of="piece"/>
+      <line number="10" sku="BOLT" quantity="2" unit="box" origin="MX"/>
+      <line number="20" sku="BOLT" quantity="0" unit="box" origin="US"/>
+    </invoice>
+    """
+  expect contents_of(invoice) == :invoice([
+    InvoiceLine { number: "10", goods: bolts(24), source: on_line(3) },
+    InvoiceLine { number: "20", goods: bolts(0, "US"), source: on_line(4) },
+  ])
+}
+
+test "a repacking record has moves" {
+  move = "<move at='1970-01-01T00:00:00Z' carton='C1' from='P1' to='P2'/>"
+  expect contents_of("<repacking id='R1'>{move}</repacking>") == :repacking([
+    Move { at: Moment.epoch(), carton: "C1", from: "P1", to: "P2", source: on_line(1) },
+  ])
+}
+
+test "a trailer lists pallets" {
+  expect contents_of("<trailer id='T1'><pallet id='P2'/><pallet id='P1'/></trailer>")
+    == :trailer(Trailer { id: "T1", pallets: ["P2", "P1"], source: on_line(1) })
+}
+
+test "nothing about an item is guessed" {
+  expect why_refused(notice_of("<item sku='A' quantity='1' unit='piece'/>"))
+    == "2: <item> needs the attribute origin"
+  expect why_refused(notice_of("<item sku='A' quantity='1' origin='MX'/>"))
+    == "2: <item> needs the attribute unit"
+  expect why_refused(notice_of("<item sku='A' quantity='0' unit='piece' origin='MX'/>"))
+    .starts_with("2: quantity has to be a whole number from 1")
+}
+
+test "a carton in the wrong place isn't skipped" {
+  expect why_refused(notice_of("<carton id='C2'/>")) == "2: <carton> can't contain <carton>"
+  expect why_refused("<shipping-notice id='N1' invoice='I1'><carton id='C1'/></shipping-notice>")
+    == "1: <shipping-notice> can't contain <carton>"
+  expect why_refused("<trailer id='T1'><pallet id='P1'><carton id='C1'/></pallet></trailer>")
+    == "1: <pallet> can't contain <carton>"
+}
+
+test "other files are refused" {
+  expect why_refused("<order/>")
+    == "1: <order> isn't <shipping-notice>, <invoice>, <repacking> or <trailer>"
+  expect why_refused("<trailer id='T1'>\n") == "2: unexpected EOF"
+}
