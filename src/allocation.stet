@@ -15,6 +15,7 @@ pub data Allocation { shares: List<Share>, shortages: List<Pieces> }
 pub fn allocate(lots: [Goods], lines: [Goods]) -> Allocation {
   // **No piece is lost or counted twice.**
   claim every at, lot in lots { lot.pieces == pieces_from(result.shares, at) }
+  claim result.shares.sum(share => share.pieces) == lots.sum(lot => lot.pieces)
   claim result.shortages.size == lines.size
   claim every at, line in lines {
     line.pieces
@@ -58,6 +59,8 @@ fn shares_of(matches: [Pair], mismatches: [Pair], spare: [Goods]) -> List<Share>
     pieces_from(result, at) == from_lot(matches, at) + from_lot(mismatches, at) + goods.pieces
   }
 
+  claim result.sum(share => share.pieces)
+    == (matches + mismatches).sum(pair => pair.pieces) + spare.sum(goods => goods.pieces)
   claim every line: Size { pieces_invoiced(result, line) == to_line(matches, line) }
   claim every line: Size { pieces_mismatched(result, line) == to_line(mismatches, line) }
   claim every share in result {

@@ -22,6 +22,13 @@ pub fn Dock.receive(cartons: [Carton]) -> Dock {
   Dock { cartons: by_id }
 }
 
+pub fn Dock.carton_list(self) -> List<Carton> {
+  claim result == @cartons.values()
+  claim every _, carton in @cartons { result.count_of(carton) == 1 }
+
+  @cartons.values()
+}
+
 // Applies the moves in the order given.
 pub fn Dock.repack(edit self, moves: [Move]) {
   // **Repacking never changes the number of pieces.**

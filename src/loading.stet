@@ -1,5 +1,5 @@
 // Which trailer each carton leaves on.
-import ./freight { Carton }
+import ./freight { Carton, pieces_in }
 import ./refusal { Refusal, Source }
 
 pub data Trailer { id: Text, pallets: List<Text>, source: Source }
@@ -24,6 +24,10 @@ pub fn load(cartons: [Carton], trailers: [Trailer]) -> List<Load> {
     every carton: Carton {
       result.sum(each => each.cartons.count_of(carton)) == cartons.count_of(carton)
     }
+  }
+
+  claim if succeeds {
+    result.sum(each => pieces_in(each.cartons)) == pieces_in(cartons)
   }
 
   // A trailer takes just the cartons on the pallets that it lists.

@@ -1,6 +1,6 @@
 // Adds up the allocated goods into the lines of the packing lists.
 import ./allocation { Outcome, Share }
-import ./freight { Country, Goods, Pieces }
+import ./freight { Country, Goods, Pieces, pieces_in }
 import ./loading { Load, Place }
 
 // One item of one carton.
@@ -8,6 +8,8 @@ pub data Lot { place: Place, carton: Text, goods: Goods }
 
 // Returns the lots in the order of the loads.
 pub fn lots_of(loads: [Load]) -> List<Lot> {
+  claim result.sum(lot => lot.goods.pieces) == loads.sum(load => pieces_in(load.cartons))
+
   loads.flat_map(load => load.cartons.flat_map(carton => {
     carton.items.map(goods => Lot { place: load.place, carton: carton.id, goods })
   }))

@@ -46,6 +46,8 @@ pub fn pair_off(
   claim same_articles(lots, old lots) and same_articles(lines, old lines)
   claim every at, lot in old lots { lot.pieces == lots[at].pieces + from_lot(result, at) }
   claim every at, line in old lines { line.pieces == lines[at].pieces + to_line(result, at) }
+  claim (old lots).sum(lot => lot.pieces)
+    == lots.sum(lot => lot.pieces) + result.sum(pair => pair.pieces)
   claim every pair in result { is_fair(pair, old lots, old lines, strictness) }
   claim every lot in lots { is_settled(lot, lines, strictness) }
 

@@ -1,0 +1,50 @@
+// Takes a run's paperwork through repacking, loading and allocation.
+import ./allocation
+import ./dock { Dock, last_pallet }
+import ./documents { InvoiceLine }
+import ./freight { Carton, Pieces, pieces_in }
+import ./loading { EmptyPallet, Load }
+import ./packing { PackingLine }
+import ./paperwork { Paperwork }
+
+pub data Reconciliation {
+  loads: List<Load>,
+  packing_lines: List<PackingLine>,
+  invoice_lines: List<InvoiceLine>,
+  shortages: List<Pieces>,  // for each invoice line
+  empty_pallets: List<EmptyPallet>,
+}
+
+pub fn reconcile(paperwork: Paperwork) -> Reconciliation {
+  // **Every received carton ends up on exactly one trailer, or remains at the dock,** with all of
+  // its goods, and on the pallet that it was last moved to.
+  claim if succeeds {
+    every carton in paperwork.cartons {
+      result.loads.sum(load => {
+        load.cartons.count_of(Carton { ..carton, pallet: last_pallet(carton, paperwork.moves) })
+      }) == 1
+    }
+  }
+
+  // The packing lines have as many pieces as the shipping notices.
+  claim if succeeds {
+    result.packing_lines.sum(line => line.pieces) == pieces_in(paperwork.cartons)
+  }
+
+  var floor = Dock.receive(paperwork.cartons)
+  floor.repack(paperwork.moves)
+  cartons = floor.carton_list()
+  loads = loading.load(cartons, paperwork.trailers)
+
+  // The dock's load is last, so the trailers' goods are allocated first.
+  lots = packing.lots_of(loads)
+  allocated =
+    allocation.allocate(lots.map(lot => lot.goods), paperwork.lines.map(line => line.goods))
+  Reconciliation {
+    loads,
+    packing_lines: packing.packing_lines(packing.parts_of(lots, allocated.shares)),
+    invoice_lines: paperwork.lines,
+    shortages: allocated.shortages,
+    empty_pallets: loading.empty_pallets(cartons, paperwork.trailers),
+  }
+}
