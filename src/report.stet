@@ -1,0 +1,77 @@
+// Sums up a run: what's on each trailer, and all that needs someone's attention.
+import ./packing { PackingLine }
+import ./packing_list
+import ./reconciliation { Reconciliation }
+
+pub data Report { text: Text, has_flags: Bool }
+
+pub fn Report.of(reconciled: Reconciliation) -> Report {
+  var text = ""
+  for load in reconciled.loads {
+    text.add(match load.place {
+      :trailer(id) => "Trailer {id}: {packing_list.totals(load)}\n"
+      :dock => "At the dock: {packing_list.totals(load)}\n"
+    })
+  }
+
+  flags = shortages(reconciled) + flagged_goods(reconciled) + empty_pallets(reconciled)
+  text.add(if flags.is_empty() { "\nNothing is flagged.\n" } else { "\n{flags.join("\n")}\n" })
+  Report { text, has_flags: not flags.is_empty() }
+}
+
+fn shortages(reconciled: Reconciliation) -> List<Text> {
+  var flags = List<Text>()
+  for at, line in reconciled.invoice_lines {
+    missing = reconciled.shortages[at]
+    if missing == 0 { continue }
+    goods = line.goods
+    flags.push(
+      "SHORTAGE: {amount(missing, goods.sku, goods.origin)} didn't arrive, of "
+        + "{goods.pieces.with_commas()} on invoice {goods.invoice} line {line.number}"
+    )
+  }
+
+  flags
+}
+
+fn flagged_goods(reconciled: Reconciliation) -> List<Text> {
+  invoices = Set.of(reconciled.invoice_lines.map(line => line.goods.invoice))
+  var flags = List<Text>()
+  for line in reconciled.packing_lines {
+    heading = line.heading
+    (kind, reason) = match heading.outcome {
+      :invoiced(_) => continue
+      :origin_mismatch(at) => {
+        declared = reconciled.invoice_lines[at]
+        (
+          "ORIGIN MISMATCH",
+          "where invoice {heading.invoice} line {declared.number} declares {declared.goods.origin}",
+        )
+      }
+      :surplus if invoices.has(heading.invoice) => ("SURPLUS", "beyond invoice {heading.invoice}")
+      :surplus => ("SURPLUS", "for invoice {heading.invoice}, of which no lines were given")
+    }
+
+    goods = amount(line.pieces, heading.sku, heading.origin)
+    flags.push("{kind}: {goods}, {reason} ({whereabouts(line)})")
+  }
+
+  flags
+}
+
+fn empty_pallets(reconciled: Reconciliation) -> List<Text> {
+  reconciled.empty_pallets.map(empty => {
+    "EMPTY PALLET: trailer {empty.trailer} lists pallet {empty.pallet}, which holds no cartons"
+  })
+}
+
+fn amount(pieces: Int, sku: Str, origin: Str) -> Text {
+  "{pieces.with_noun("piece")} of {sku} from {origin}"
+}
+
+fn whereabouts(line: PackingLine) -> Text {
+  var cartons = line.parts.map(part => part.lot.carton)
+  cartons.dedup()
+  noun = if cartons.size == 1 { "carton" } else { "cartons" }
+  "{line.heading.place}, {noun} {cartons.join(", ")}"
+}
