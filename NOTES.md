@@ -22,3 +22,23 @@ SPEC.md is a brief, so these were decided without the owner.
    invoiced is filled or flagged.
 5. Nothing is flagged that could have been matched.
 6. A run leaves a whole set of packing lists or none, and never mixes its lists with another run's.
+
+## Other rules
+- Goods are allocated trailer by trailer, in the order of the trailers' ids, and then at the dock.
+  Within each, they go by notice id and then as written. So a surplus or a mismatch falls on the last
+  goods. An invoice's lines are filled as written.
+- Moves with the same time go by the id of their record, and then as written.
+- A move is refused if its carton is on no notice, or wasn't on the `from` pallet at that time.
+- These are refused if they appear twice: a document's id within its kind, a carton or a pallet among
+  all the notices, a pallet among all the trailer lists, a line's number within its invoice, and a
+  pack's SKU and unit within its document.
+- Goods whose invoice wasn't given are a surplus. An invoice with no goods is all shortages.
+- A carton may be empty, and is still listed. An invoice line may be for 0, but an item may not.
+- Ids, SKUs and units are compared and sorted as exact text, without the spaces around them. They
+  can't be blank or have control characters.
+- An origin is any two letters, in either case. It isn't checked against a list of countries.
+- A quantity in pieces, and the total of all that's received, can be at most 2^63 - 1.
+- XML may be in UTF-8, US-ASCII or ISO-8859-1. Namespaces and schema hints are ignored. A DOCTYPE,
+  and text between tags, are refused.
+- Only the first reason for refusing a run is reported, with its file and line.
+- In a list's file name, the trailer's id is percent-encoded. The output folder's parent has to exist.
