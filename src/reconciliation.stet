@@ -26,6 +26,23 @@ pub fn reconcile(paperwork: Paperwork) -> Reconciliation {
     }
   }
 
+  // There's a load for each trailer, and then one for the dock.
+  claim if succeeds {
+    result.loads.size == paperwork.trailers.size + 1
+      and result.loads[paperwork.trailers.size].place == :dock
+      and every at, trailer in paperwork.trailers { result.loads[at].place == :trailer(trailer.id) }
+  }
+
+  // No carton leaves on the wrong trailer, or is left behind by its own.
+  claim if succeeds {
+    every at, trailer in paperwork.trailers {
+      every carton in paperwork.cartons {
+        pallet = last_pallet(carton, paperwork.moves)
+        result.loads[at].cartons.has(Carton { ..carton, pallet }) == trailer.pallets.has(pallet)
+      }
+    }
+  }
+
   // The packing lines have as many pieces as the shipping notices.
   claim if succeeds {
     result.packing_lines.sum(line => line.pieces) == pieces_in(paperwork.cartons)
