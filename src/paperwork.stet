@@ -15,29 +15,114 @@ pub data Paperwork {
 }
 
 pub fn Paperwork.gather(take documents: List<Document>) -> Paperwork {
-  documents.sort_by(document => document.id[..])
+  // Nothing on a document is dropped or repeated, and nothing is added.
+  claim if succeeds {
+    is_permutation(result.cartons, (old documents).flat_map(cartons_on))
+  }
 
-  var paperwork = Paperwork {}, names = Names {}
+  claim if succeeds {
+    is_permutation(result.lines, (old documents).flat_map(lines_on))
+  }
+
+  claim if succeeds {
+    is_permutation(result.trailers, (old documents).flat_map(trailers_on))
+  }
+
+  claim if succeeds {
+    is_permutation(result.moves, (old documents).flat_map(moves_on))
+  }
+
+  // No move comes before one that was made earlier.
+  claim if succeeds {
+    every at in 1..result.moves.size { result.moves[at - 1].at <= result.moves[at].at }
+  }
+
+  documents.sort_by(document => document.id[..])
+  proof reordered(documents, old documents, cartons_on)
+  proof reordered(documents, old documents, lines_on)
+  proof reordered(documents, old documents, trailers_on)
+  proof reordered(documents, old documents, moves_on)
+  check_names(documents)
+
+  var paperwork = Paperwork.joined(documents)
+  paperwork.moves.sort_by(move => move.at)
+  check_total(paperwork.cartons)
+  paperwork
+}
+
+fn Paperwork.joined(take documents: List<Document>) -> Paperwork {
+  claim result.cartons == (old documents).flat_map(cartons_on)
+  claim result.lines == (old documents).flat_map(lines_on)
+  claim result.trailers == (old documents).flat_map(trailers_on)
+  claim result.moves == (old documents).flat_map(moves_on)
+
+  var paperwork = Paperwork {}
   for document in take documents {
-    names.add(document.kind, document.id, document.source)
     match take document.contents {
-      :notice(pallets) => for pallet in take pallets {
-        names.add("pallet", pallet.id, pallet.source)
-        paperwork.cartons.append(pallet.cartons)
-      }
-      :invoice(lines) => {
-        var numbers = Names {}
-        for line in lines { numbers.add("line", line.number, line.source) }
-        paperwork.lines.append(lines)
-      }
+      :notice(pallets) => for pallet in take pallets { paperwork.cartons.append(pallet.cartons) }
+      :invoice(lines) => paperwork.lines.append(lines)
       :repacking(moves) => paperwork.moves.append(moves)
       :trailer(trailer) => paperwork.trailers.push(trailer)
     }
   }
 
-  paperwork.moves.sort_by(move => move.at)
-  check_total(paperwork.cartons)
   paperwork
+}
+
+// Reordering the documents only reorders what's on them.
+proof fn reordered<T: Exact>(now: [Document], before: [Document], entries: fn(Document) -> [T]) {
+  require is_permutation(now, before)
+  claim is_permutation(now.flat_map(entries), before.flat_map(entries))
+
+  on_now = now.flat_map(entries)
+  on_before = before.flat_map(entries)
+  prove every entry in on_now + on_before {
+    on_now.count_of(entry) == on_before.count_of(entry)
+  } by {
+    counts_add_up(now, entries, entry)
+    counts_add_up(before, entries, entry)
+    permutation_sum(now, before, document => entries(document).count_of(entry))
+  }
+}
+
+proof fn counts_add_up<T: Exact>(documents: [Document], entries: fn(Document) -> [T], entry: T) {
+  claim documents.flat_map(entries).count_of(entry)
+    == documents.sum(document => entries(document).count_of(entry))
+}
+
+spec fn cartons_on(document: Document) -> [Carton] {
+  if document.contents is :notice(pallets) {
+    pallets.flat_map(pallet => pallet.cartons)
+  } else {
+    []
+  }
+}
+
+spec fn lines_on(document: Document) -> [InvoiceLine] {
+  if document.contents is :invoice(lines) { lines } else { [] }
+}
+
+spec fn trailers_on(document: Document) -> [Trailer] {
+  if document.contents is :trailer(trailer) { [trailer] } else { [] }
+}
+
+spec fn moves_on(document: Document) -> [Move] {
+  if document.contents is :repacking(moves) { moves } else { [] }
+}
+
+fn check_names(documents: [Document]) {
+  var names = Names {}
+  for document in documents {
+    names.add(document.kind, document.id, document.source)
+    match document.contents {
+      :notice(pallets) => for pallet in pallets { names.add("pallet", pallet.id, pallet.source) }
+      :invoice(lines) => {
+        var numbers = Names {}
+        for line in lines { numbers.add("line", line.number, line.source) }
+      }
+      :repacking(_) | :trailer(_) => {}
+    }
+  }
 }
 
 // Where each thing that may appear only once was seen.
