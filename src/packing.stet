@@ -39,6 +39,10 @@ pub fn packing_lines(parts: [Part]) -> List<PackingLine> {
       and line.pieces == line.parts.sum(part => part.pieces)
   }
 
+  claim every line in result {
+    any part in parts { heading_of(part) == line.heading }
+  }
+
   claim result.sum(line => line.pieces) == parts.sum(part => part.pieces)
 
   groups = parts.group_by(heading_of)

@@ -48,6 +48,22 @@ pub fn reconcile(paperwork: Paperwork) -> Reconciliation {
     result.packing_lines.sum(line => line.pieces) == pieces_in(paperwork.cartons)
   }
 
+  // **Goods with different origins are never combined on one line,** whether of a packing list or
+  // of an invoice.
+  claim if succeeds {
+    every line in result.packing_lines {
+      every part in line.parts { part.lot.goods.origin == line.heading.origin }
+    }
+  }
+
+  claim if succeeds {
+    result.invoice_lines == paperwork.lines and every line in result.packing_lines {
+      if line.heading.outcome is :invoiced(at) {
+        at < paperwork.lines.size and line.heading.origin == paperwork.lines[at].goods.origin
+      }
+    }
+  }
+
   var floor = Dock.receive(paperwork.cartons)
   floor.repack(paperwork.moves)
   cartons = floor.carton_list()
