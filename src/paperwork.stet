@@ -79,8 +79,10 @@ proof fn reordered<T: Exact>(now: [Document], before: [Document], entries: fn(Do
   prove every entry in on_now + on_before {
     on_now.count_of(entry) == on_before.count_of(entry)
   } by {
-    counts_add_up(now, entries, entry)
-    counts_add_up(before, entries, entry)
+    counts_add_up(now, entries, entry)     // The count is a sum over the documents.
+    counts_add_up(before, entries, entry)  // So was the count before.
+
+    // A sum doesn't depend on their order.
     permutation_sum(now, before, document => entries(document).count_of(entry))
   }
 }
