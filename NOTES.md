@@ -27,7 +27,8 @@ SPEC.md is a brief, so these were decided without the owner.
 - Goods are allocated trailer by trailer, in the order of the trailers' ids, and then at the dock.
   Within each, they go by notice id and then as written. So a surplus or a mismatch falls on the last
   goods. An invoice's lines are filled as written.
-- Moves with the same time go by the id of their record, and then as written.
+- Times are read to the microsecond. Moves with the same time go by the id of their record, and then
+  as written.
 - A move is refused if its carton is on no notice, or wasn't on the `from` pallet at that time.
 - These are refused if they appear twice: a document's id within its kind, a carton or a pallet among
   all the notices, a pallet among all the trailer lists, a line's number within its invoice, and a
@@ -41,4 +42,6 @@ SPEC.md is a brief, so these were decided without the owner.
 - XML may be in UTF-8, US-ASCII or ISO-8859-1. Namespaces and schema hints are ignored. A DOCTYPE,
   and text between tags, are refused.
 - Only the first reason for refusing a run is reported, with its file and line.
-- In a list's file name, the trailer's id is percent-encoded. The output folder's parent has to exist.
+- In a list's file name, the trailer's id is percent-encoded. If that's too long for a file name,
+  nothing is saved.
+- The output folder is put in place whole, so it can't be `.` or a link. Its parent has to exist.
