@@ -14,3 +14,18 @@ pub data Carton { id: Text, notice: Text, pallet: Text, items: List<Goods>, sour
 pub spec fn pieces_in(cartons: [Carton]) -> Int {
   cartons.sum(carton => carton.items.sum(goods => goods.pieces))
 }
+
+// What goods have to share to count as the same.
+pub spec data Article { invoice: Text, sku: Text, origin: Text }
+
+pub spec fn Goods.is_of(self, article: Article) -> Bool {
+  @invoice == article.invoice and @sku == article.sku and @origin == article.origin
+}
+
+pub spec fn pieces_held(cartons: [Carton], article: Article) -> Int {
+  cartons.sum(carton => carton.items.sum(goods => if goods.is_of(article) {
+    goods.pieces
+  } else {
+    0
+  }))
+}

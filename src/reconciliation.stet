@@ -2,10 +2,12 @@
 import ./allocation
 import ./dock { Dock, last_pallet }
 import ./documents { InvoiceLine }
-import ./freight { Carton, Pieces, pieces_in }
+import ./freight { Article, Carton, Pieces, pieces_held, pieces_in }
 import ./loading { EmptyPallet, Load }
-import ./packing { PackingLine }
+import ./packing { PackingLine, is_in_load, pieces_listed, pieces_loaded }
 import ./paperwork { Paperwork }
+
+part proofs/reconciliation
 
 pub data Reconciliation {
   loads: List<Load>,
@@ -46,6 +48,33 @@ pub fn reconcile(paperwork: Paperwork) -> Reconciliation {
   // The packing lines have as many pieces as the shipping notices.
   claim if succeeds {
     result.packing_lines.sum(line => line.pieces) == pieces_in(paperwork.cartons)
+  }
+
+  // **Each list's lines add up to what its own cartons hold,** by invoice, SKU and origin. Lines
+  // find their list by the trailer's id, so that has to be unique.
+  claim if succeeds and paperwork.trailers.all_distinct(trailer => trailer.id) {
+    every load in result.loads {
+      every article: Article {
+        pieces_listed(result.packing_lines, load.place, article)
+          == pieces_held(load.cartons, article)
+      }
+    }
+  } by {
+    loads_are_apart(result.loads)
+  }
+
+  // No line is split in two, and the cartons that a line names are in its place and hold its goods.
+  claim if succeeds { result.packing_lines.all_distinct(line => line.heading) }
+
+  claim if succeeds {
+    every line in result.packing_lines {
+      every part in line.parts {
+        part.lot.place == line.heading.place
+          and part.lot.goods.invoice == line.heading.invoice
+          and part.lot.goods.sku == line.heading.sku
+          and any load in result.loads { is_in_load(part.lot, load) }
+      }
+    }
   }
 
   // **Goods with different origins are never combined on one line,** whether of a packing list or
