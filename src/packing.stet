@@ -114,8 +114,16 @@ pub fn packing_lines(parts: [Part]) -> List<PackingLine> {
     }
   }
 
-  // No line is split in two.
+  claim every outcome: Outcome {
+    pieces_marked(result, outcome)
+      == parts.sum(part => if part.outcome == outcome { part.pieces } else { 0 })
+  }
+
+  // No line is split in two, or empty.
   claim result.all_distinct(line => line.heading)
+  claim if parts.all(part => part.pieces > 0) {
+    every line in result { line.pieces > 0 }
+  }
 
   groups = parts.group_by(heading_of)
   proof sum_by_groups(parts, heading_of, groups, part => part.pieces)
@@ -131,6 +139,16 @@ pub fn packing_lines(parts: [Part]) -> List<PackingLine> {
     groups_add_up(parts, groups, heading => heading.is_of(place, article))
   }
 
+  prove every outcome: Outcome {
+    groups.entry_list().sum(group => if group.key.outcome == outcome {
+      group.value.sum(part => part.pieces)
+    } else {
+      0
+    }) == parts.sum(part => if part.outcome == outcome { part.pieces } else { 0 })
+  } by {
+    groups_add_up(parts, groups, heading => heading.outcome == outcome)
+  }
+
   groups.entry_list().map(group => {
     PackingLine {
       heading: group.key,
@@ -142,6 +160,10 @@ pub fn packing_lines(parts: [Part]) -> List<PackingLine> {
 
 pub spec fn pieces_listed(lines: [PackingLine], place: Place, article: Article) -> Int {
   lines.sum(line => if line.heading.is_of(place, article) { line.pieces } else { 0 })
+}
+
+pub spec fn pieces_marked(lines: [PackingLine], outcome: Outcome) -> Int {
+  lines.sum(line => if line.heading.outcome == outcome { line.pieces } else { 0 })
 }
 
 pub spec fn Heading.is_of(self, place: Place, article: Article) -> Bool {

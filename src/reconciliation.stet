@@ -4,7 +4,7 @@ import ./dock { Dock, last_pallet }
 import ./documents { InvoiceLine }
 import ./freight { Article, Carton, Pieces, pieces_held, pieces_in }
 import ./loading { EmptyPallet, Load }
-import ./packing { PackingLine, is_in_load, pieces_listed, pieces_loaded }
+import ./packing { Heading, PackingLine, is_in_load, pieces_listed, pieces_loaded, pieces_marked }
 import ./paperwork { Paperwork }
 
 part proofs/reconciliation
@@ -93,6 +93,47 @@ pub fn reconcile(paperwork: Paperwork) -> Reconciliation {
     }
   }
 
+  // **Each piece invoiced is filled, mismatched or short,** and only one of those.
+  claim if succeeds {
+    result.shortages.size == paperwork.lines.size and every at, billed in paperwork.lines {
+      billed.goods.pieces
+        == pieces_marked(result.packing_lines, :invoiced(at))
+          + pieces_marked(result.packing_lines, :origin_mismatch(at))
+          + result.shortages[at]
+    }
+  }
+
+  // No packing line is empty, and what each says of an invoice line is true.
+  claim if succeeds {
+    every line in result.packing_lines {
+      line.pieces > 0 and is_truthful(line.heading, paperwork.lines)
+    }
+  }
+
+  // **Nothing is flagged that could have been matched.** If a packing line is flagged, every
+  // invoice line that it fits is full. If it's a surplus, no line for its invoice and SKU is short.
+  claim if succeeds {
+    every line in result.packing_lines {
+      every at, billed in paperwork.lines {
+        if line.heading.outcome is not :invoiced(_)
+            and is_for(line.heading, billed)
+            and line.heading.origin == billed.goods.origin {
+          pieces_marked(result.packing_lines, :invoiced(at)) == billed.goods.pieces
+        }
+      }
+    }
+  }
+
+  claim if succeeds {
+    every line in result.packing_lines {
+      every at, billed in paperwork.lines {
+        if line.heading.outcome is :surplus and is_for(line.heading, billed) {
+          result.shortages[at] == 0
+        }
+      }
+    }
+  }
+
   var floor = Dock.receive(paperwork.cartons)
   floor.repack(paperwork.moves)
   cartons = floor.carton_list()
@@ -102,11 +143,38 @@ pub fn reconcile(paperwork: Paperwork) -> Reconciliation {
   lots = packing.lots_of(loads)
   allocated =
     allocation.allocate(lots.map(lot => lot.goods), paperwork.lines.map(line => line.goods))
+  packing_lines = packing.packing_lines(packing.parts_of(lots, allocated.shares))
+
+  // What's known of the shares carries over to the lines that add them up.
+  prove every at in 0..paperwork.lines.size {
+    pieces_marked(packing_lines, :invoiced(at)) == allocation.pieces_invoiced(allocated.shares, at)
+  }
+
+  prove every at in 0..paperwork.lines.size {
+    pieces_marked(packing_lines, :origin_mismatch(at))
+      == allocation.pieces_mismatched(allocated.shares, at)
+  }
+
   Reconciliation {
     loads,
-    packing_lines: packing.packing_lines(packing.parts_of(lots, allocated.shares)),
+    packing_lines,
     invoice_lines: paperwork.lines,
     shortages: allocated.shortages,
     empty_pallets: loading.empty_pallets(cartons, paperwork.trailers),
   }
+}
+
+spec fn is_truthful(heading: Heading, lines: [InvoiceLine]) -> Bool {
+  match heading.outcome {
+    :invoiced(at) =>
+      at < lines.size and is_for(heading, lines[at]) and heading.origin == lines[at].goods.origin
+    :origin_mismatch(at) =>
+      at < lines.size and is_for(heading, lines[at]) and heading.origin != lines[at].goods.origin
+    :surplus => true
+  }
+}
+
+// Whether a packing line has an invoice line's invoice and SKU, whatever their origins.
+spec fn is_for(heading: Heading, line: InvoiceLine) -> Bool {
+  heading.invoice == line.goods.invoice and heading.sku == line.goods.sku
 }
