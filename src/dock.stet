@@ -1,5 +1,5 @@
 // The cartons that were received, and the pallet that each is on now.
-import ./freight { Carton, pieces_in }
+import ./freight { Article, Carton, pieces_held, pieces_in }
 import ./refusal { Refusal, Source }
 
 pub data Move { at: Moment, carton: Text, from: Text, to: Text, source: Source }
@@ -33,6 +33,9 @@ pub fn Dock.carton_list(self) -> List<Carton> {
 pub fn Dock.repack(edit self, moves: [Move]) {
   // **Repacking never changes the number of pieces.**
   claim pieces_in(@cartons.values()) == pieces_in((old @cartons).values())
+  claim every article: Article {
+    pieces_held(@cartons.values(), article) == pieces_held((old @cartons).values(), article)
+  }
 
   // No carton appears or disappears, and only its pallet changes.
   claim @cartons.keys() == (old @cartons).keys()

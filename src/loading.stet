@@ -1,5 +1,5 @@
 // Which trailer each carton leaves on.
-import ./freight { Carton, pieces_in }
+import ./freight { Article, Carton, pieces_held, pieces_in }
 import ./refusal { Refusal, Source }
 
 pub data Trailer { id: Text, pallets: List<Text>, source: Source }
@@ -28,6 +28,12 @@ pub fn load(cartons: [Carton], trailers: [Trailer]) -> List<Load> {
 
   claim if succeeds {
     result.sum(each => pieces_in(each.cartons)) == pieces_in(cartons)
+  }
+
+  claim if succeeds {
+    every article: Article {
+      result.sum(each => pieces_held(each.cartons, article)) == pieces_held(cartons, article)
+    }
   }
 
   // A trailer takes just the cartons on the pallets that it lists.

@@ -13,9 +13,9 @@ pub fn lots_of(loads: [Load]) -> List<Lot> {
   claim result.sum(lot => lot.goods.pieces) == loads.sum(load => pieces_in(load.cartons))
 
   // No piece changes its place, invoice, SKU or origin.
-  claim every place: Place {
+  claim every area: Area {
     every article: Article {
-      pieces_in_lots(result, place, article) == pieces_loaded(loads, place, article)
+      pieces_in_lots(result, area, article) == pieces_loaded(loads, area, article)
     }
   }
 
@@ -29,13 +29,13 @@ pub fn lots_of(loads: [Load]) -> List<Lot> {
 
 fn lots_in(load: Load) -> List<Lot> {
   claim result.sum(lot => lot.goods.pieces) == pieces_in(load.cartons)
-  claim every place: Place {
+  claim every area: Area {
     every article: Article {
-      pieces_in_lots(result, place, article)
-        == if load.place == place { pieces_held(load.cartons, article) } else { 0 }
+      pieces_in_lots(result, area, article)
+        == if area.covers(load.place) { pieces_held(load.cartons, article) } else { 0 }
     }
   } by {
-    cases load.place == place
+    cases area.covers(load.place)
   }
 
   claim every lot in result { is_in_load(lot, load) }
@@ -50,16 +50,26 @@ pub spec fn is_in_load(lot: Lot, load: Load) -> Bool {
     and any carton in load.cartons { carton.id == lot.carton and carton.items.has(lot.goods) }
 }
 
-pub spec fn pieces_loaded(loads: [Load], place: Place, article: Article) -> Int {
-  loads.sum(load => if load.place == place { pieces_held(load.cartons, article) } else { 0 })
+// Where pieces are counted.
+pub spec type Area = everywhere | only(Place)
+
+pub spec fn Area.covers(self, place: Place) -> Bool {
+  match self {
+    :everywhere => true
+    :only(chosen) => chosen == place
+  }
 }
 
-pub spec fn pieces_in_lots(lots: [Lot], place: Place, article: Article) -> Int {
-  lots.sum(lot => if lot.is_of(place, article) { lot.goods.pieces } else { 0 })
+pub spec fn pieces_loaded(loads: [Load], area: Area, article: Article) -> Int {
+  loads.sum(load => if area.covers(load.place) { pieces_held(load.cartons, article) } else { 0 })
 }
 
-pub spec fn Lot.is_of(self, place: Place, article: Article) -> Bool {
-  @place == place and @goods.is_of(article)
+pub spec fn pieces_in_lots(lots: [Lot], area: Area, article: Article) -> Int {
+  lots.sum(lot => if lot.is_of(area, article) { lot.goods.pieces } else { 0 })
+}
+
+pub spec fn Lot.is_of(self, area: Area, article: Article) -> Bool {
+  area.covers(@place) and @goods.is_of(article)
 }
 
 // What all the pieces on a packing line have in common.
@@ -71,12 +81,12 @@ pub data Part { lot: Lot, outcome: Outcome, pieces: Pieces }
 pub fn parts_of(lots: [Lot], shares: [Share]) -> List<Part> {
   proved require every share in shares { share.lot < lots.size }
   proved require every at, lot in lots { lot.goods.pieces == pieces_from(shares, at) }
-  claim every place: Place {
+  claim every area: Area {
     every article: Article {
-      pieces_in_parts(result, place, article) == pieces_in_lots(lots, place, article)
+      pieces_in_parts(result, area, article) == pieces_in_lots(lots, area, article)
     }
   } by {
-    shares_add_up(lots, shares, lots.size, place, article)
+    shares_add_up(lots, shares, lots.size, area, article)
   }
 
   claim every part in result { lots.has(part.lot) }
@@ -84,8 +94,8 @@ pub fn parts_of(lots: [Lot], shares: [Share]) -> List<Part> {
   shares.map(share => Part { lot: lots[share.lot], outcome: share.outcome, pieces: share.pieces })
 }
 
-pub spec fn pieces_in_parts(parts: [Part], place: Place, article: Article) -> Int {
-  parts.sum(part => if part.lot.is_of(place, article) { part.pieces } else { 0 })
+pub spec fn pieces_in_parts(parts: [Part], area: Area, article: Article) -> Int {
+  parts.sum(part => if part.lot.is_of(area, article) { part.pieces } else { 0 })
 }
 
 pub data PackingLine { heading: Heading, pieces: Pieces, parts: List<Part> }
@@ -108,9 +118,9 @@ pub fn packing_lines(parts: [Part]) -> List<PackingLine> {
 
   claim result.sum(line => line.pieces) == parts.sum(part => part.pieces)
 
-  claim every place: Place {
+  claim every area: Area {
     every article: Article {
-      pieces_listed(result, place, article) == pieces_in_parts(parts, place, article)
+      pieces_listed(result, area, article) == pieces_in_parts(parts, area, article)
     }
   }
 
@@ -127,16 +137,16 @@ pub fn packing_lines(parts: [Part]) -> List<PackingLine> {
 
   groups = parts.group_by(heading_of)
   proof sum_by_groups(parts, heading_of, groups, part => part.pieces)
-  prove every place: Place {
+  prove every area: Area {
     every article: Article {
-      groups.entry_list().sum(group => if group.key.is_of(place, article) {
+      groups.entry_list().sum(group => if group.key.is_of(area, article) {
         group.value.sum(part => part.pieces)
       } else {
         0
-      }) == pieces_in_parts(parts, place, article)
+      }) == pieces_in_parts(parts, area, article)
     }
   } by {
-    groups_add_up(parts, groups, heading => heading.is_of(place, article))
+    groups_add_up(parts, groups, heading => heading.is_of(area, article))
   }
 
   prove every outcome: Outcome {
@@ -158,16 +168,16 @@ pub fn packing_lines(parts: [Part]) -> List<PackingLine> {
   })
 }
 
-pub spec fn pieces_listed(lines: [PackingLine], place: Place, article: Article) -> Int {
-  lines.sum(line => if line.heading.is_of(place, article) { line.pieces } else { 0 })
+pub spec fn pieces_listed(lines: [PackingLine], area: Area, article: Article) -> Int {
+  lines.sum(line => if line.heading.is_of(area, article) { line.pieces } else { 0 })
 }
 
 pub spec fn pieces_marked(lines: [PackingLine], outcome: Outcome) -> Int {
   lines.sum(line => if line.heading.outcome == outcome { line.pieces } else { 0 })
 }
 
-pub spec fn Heading.is_of(self, place: Place, article: Article) -> Bool {
-  @place == place
+pub spec fn Heading.is_of(self, area: Area, article: Article) -> Bool {
+  area.covers(@place)
     and @invoice == article.invoice
     and @sku == article.sku
     and @origin == article.origin

@@ -45,7 +45,14 @@ pub fn reconcile(paperwork: Paperwork) -> Reconciliation {
     }
   }
 
-  // The packing lines have as many pieces as the shipping notices.
+  // The packing lines have as many pieces as the shipping notices, of each article and in all.
+  claim if succeeds {
+    every article: Article {
+      pieces_listed(result.packing_lines, :everywhere, article)
+        == pieces_held(paperwork.cartons, article)
+    }
+  }
+
   claim if succeeds {
     result.packing_lines.sum(line => line.pieces) == pieces_in(paperwork.cartons)
   }
@@ -55,7 +62,7 @@ pub fn reconcile(paperwork: Paperwork) -> Reconciliation {
   claim if succeeds and paperwork.trailers.all_distinct(trailer => trailer.id) {
     every load in result.loads {
       every article: Article {
-        pieces_listed(result.packing_lines, load.place, article)
+        pieces_listed(result.packing_lines, :only(load.place), article)
           == pieces_held(load.cartons, article)
       }
     }
@@ -114,13 +121,7 @@ pub fn reconcile(paperwork: Paperwork) -> Reconciliation {
   // invoice line that it fits is full. If it's a surplus, no line for its invoice and SKU is short.
   claim if succeeds {
     every line in result.packing_lines {
-      every at, billed in paperwork.lines {
-        if line.heading.outcome is not :invoiced(_)
-            and is_for(line.heading, billed)
-            and line.heading.origin == billed.goods.origin {
-          pieces_marked(result.packing_lines, :invoiced(at)) == billed.goods.pieces
-        }
-      }
+      is_flagged_only_if_full(line.heading, result.packing_lines, paperwork.lines)
     }
   }
 
@@ -131,6 +132,15 @@ pub fn reconcile(paperwork: Paperwork) -> Reconciliation {
           result.shortages[at] == 0
         }
       }
+    }
+  }
+
+  // However the goods are paired off, no piece passes unflagged unless it both arrived and was
+  // invoiced, and no such piece is held up by a flag.
+  claim if succeeds {
+    every article: Article {
+      pieces_allocated(result.packing_lines, article)
+        == min(pieces_held(paperwork.cartons, article), pieces_billed(paperwork.lines, article))
     }
   }
 
@@ -155,6 +165,15 @@ pub fn reconcile(paperwork: Paperwork) -> Reconciliation {
       == allocation.pieces_mismatched(allocated.shares, at)
   }
 
+  prove every article: Article {
+    pieces_allocated(packing_lines, article) == min(
+      pieces_listed(packing_lines, :everywhere, article),
+      pieces_billed(paperwork.lines, article),
+    )
+  } by {
+    all_is_matched(packing_lines, paperwork.lines, article)
+  }
+
   Reconciliation {
     loads,
     packing_lines,
@@ -174,7 +193,35 @@ spec fn is_truthful(heading: Heading, lines: [InvoiceLine]) -> Bool {
   }
 }
 
+spec fn is_flagged_only_if_full(
+  heading: Heading,
+  packed: [PackingLine],
+  lines: [InvoiceLine],
+) -> Bool {
+  heading.outcome is :invoiced(_) or every at: Size {
+    if lines.get(at) is some(line)
+        and is_for(heading, line)
+        and heading.origin == line.goods.origin {
+      pieces_marked(packed, :invoiced(at)) == line.goods.pieces
+    }
+  }
+}
+
 // Whether a packing line has an invoice line's invoice and SKU, whatever their origins.
 spec fn is_for(heading: Heading, line: InvoiceLine) -> Bool {
   heading.invoice == line.goods.invoice and heading.sku == line.goods.sku
+}
+
+spec fn pieces_allocated(lines: [PackingLine], article: Article) -> Int {
+  lines.sum(line => {
+    if line.heading.outcome is :invoiced(_) and line.heading.is_of(:everywhere, article) {
+      line.pieces
+    } else {
+      0
+    }
+  })
+}
+
+spec fn pieces_billed(lines: [InvoiceLine], article: Article) -> Int {
+  lines.sum(line => if line.goods.is_of(article) { line.goods.pieces } else { 0 })
 }

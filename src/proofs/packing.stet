@@ -2,14 +2,14 @@
 part of packing
 
 // If each lot's shares add up to it, so do those of any choice among the first `count` lots.
-proof fn shares_add_up(lots: [Lot], shares: [Share], count: Int, place: Place, article: Article) {
+proof fn shares_add_up(lots: [Lot], shares: [Share], count: Int, area: Area, article: Article) {
   require 0 <= count <= lots.size
   require every at, lot in lots { lot.goods.pieces == pieces_from(shares, at) }
-  claim pieces_in_lots(lots[..count], place, article) == shares.sum(share => {
-    if share.lot < count and lots[share.lot].is_of(place, article) { share.pieces } else { 0 }
+  claim pieces_in_lots(lots[..count], area, article) == shares.sum(share => {
+    if share.lot < count and lots[share.lot].is_of(area, article) { share.pieces } else { 0 }
   })
 
-  if count > 0 { shares_add_up(lots, shares, count - 1, place, article) }
+  if count > 0 { shares_add_up(lots, shares, count - 1, area, article) }
 }
 
 // Whichever headings are chosen, their groups hold as many pieces as the parts that have them.
