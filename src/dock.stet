@@ -8,6 +8,7 @@ pub type Dock { pub readonly cartons: Map<Text, Carton> }
   claim every id, carton in @cartons { carton.id == id }
 
 pub fn Dock.receive(cartons: [Carton]) -> Dock {
+  claim succeeds == cartons.all_distinct(carton => carton.id)
   claim if succeeds { result.cartons.values() == cartons }
 
   var by_id = Map<Text, Carton>()
@@ -45,12 +46,26 @@ pub fn Dock.repack(edit self, moves: [Move]) {
     }
   }
 
+  claim succeeds == can_follow((old @cartons).values(), moves)
+
   for done, move in moves {
+    invariant every at in 0..done { is_possible(moves[at], (old @cartons).values(), moves[..at]) }
     invariant every id, carton in old @cartons {
       @cartons.get(id) == Carton { ..carton, pallet: last_pallet(carton, moves[..done]) }
     }
 
     @apply(move)
+  }
+}
+
+// Whether each move takes a carton that arrived, from the pallet that it was then on.
+pub spec fn can_follow(cartons: [Carton], moves: [Move]) -> Bool {
+  every at, move in moves { is_possible(move, cartons, moves[..at]) }
+}
+
+spec fn is_possible(move: Move, cartons: [Carton], earlier: [Move]) -> Bool {
+  any carton in cartons {
+    carton.id == move.carton and last_pallet(carton, earlier) == move.from
   }
 }
 

@@ -19,6 +19,8 @@ pub data Load { place: Place, cartons: List<Carton> }
 
 // Returns a load for each trailer, and then one for what remains at the dock.
 pub fn load(cartons: [Carton], trailers: [Trailer]) -> List<Load> {
+  claim succeeds == list_pallets_once(trailers)
+
   // **Every carton ends up on exactly one trailer, or remains at the dock.**
   claim if succeeds {
     every carton: Carton {
@@ -62,8 +64,18 @@ pub fn load(cartons: [Carton], trailers: [Trailer]) -> List<Load> {
   loads
 }
 
+// Whether no pallet is on one trailer's list twice, or on the lists of two.
+pub spec fn list_pallets_once(trailers: [Trailer]) -> Bool {
+  every at, trailer in trailers {
+    trailer.pallets.all_distinct(pallet => pallet) and every earlier in 0..at {
+      every pallet in trailer.pallets { not trailers[earlier].pallets.has(pallet) }
+    }
+  }
+}
+
 // Returns the position of the trailer that lists each pallet.
 fn trailers_by_pallet(trailers: [Trailer]) -> Map<Text, Size> {
+  claim succeeds == list_pallets_once(trailers)
   claim if succeeds {
     every pallet, at in result { at < trailers.size and trailers[at].pallets.has(pallet) }
   }
@@ -74,7 +86,23 @@ fn trailers_by_pallet(trailers: [Trailer]) -> Map<Text, Size> {
 
   var trailer_of = Map<Text, Size>()
   for at, trailer in trailers {
-    for pallet in trailer.pallets {
+    invariant list_pallets_once(trailers[..at])
+    invariant every earlier in 0..at {
+      every pallet in trailers[earlier].pallets { trailer_of.get(pallet) == earlier }
+    }
+
+    for done, pallet in trailer.pallets {
+      invariant trailer.pallets[..done].all_distinct(each => each)
+      invariant every each in trailer.pallets[..done] { trailer_of.get(each) == at }
+      invariant every earlier in 0..at {
+        every each in trailers[earlier].pallets { trailer_of.get(each) == earlier }
+      }
+
+      invariant every seen, first in trailer_of {
+        (first < at and trailers[first].pallets.has(seen))
+          or (first == at and trailer.pallets[..done].has(seen))
+      }
+
       if trailer_of.get(pallet) is some(first) {
         message = "pallet {pallet} is already listed for trailer {trailers[first].id}"
         fail Refusal { source: trailer.source, message }

@@ -18,6 +18,9 @@ pub data Reconciliation {
 }
 
 pub fn reconcile(paperwork: Paperwork) -> Reconciliation {
+  // **Paperwork is refused just when it contradicts itself.**
+  claim succeeds == is_consistent(paperwork)
+
   // **Every received carton ends up on exactly one trailer, or remains at the dock,** with all of
   // its goods, and on the pallet that it was last moved to.
   claim if succeeds {
@@ -181,6 +184,12 @@ pub fn reconcile(paperwork: Paperwork) -> Reconciliation {
     shortages: allocated.shortages,
     empty_pallets: loading.empty_pallets(cartons, paperwork.trailers),
   }
+}
+
+pub spec fn is_consistent(paperwork: Paperwork) -> Bool {
+  paperwork.cartons.all_distinct(carton => carton.id)
+    and dock.can_follow(paperwork.cartons, paperwork.moves)
+    and loading.list_pallets_once(paperwork.trailers)
 }
 
 spec fn is_truthful(heading: Heading, lines: [InvoiceLine]) -> Bool {
