@@ -1,9 +1,11 @@
 // Gathers a run's documents, in an order that doesn't depend on how the files were named.
 import ./dock { Move }
-import ./documents { Document, InvoiceLine }
-import ./freight { Carton }
+import ./documents { Document, InvoiceLine, Pallet }
+import ./freight { Carton, pieces_in }
 import ./loading { Trailer }
 import ./refusal { Refusal, Source }
+
+part proofs/paperwork
 
 // The moves are in the order that they were made. All else is in the order of the documents' ids,
 // and then as each document has it.
@@ -15,6 +17,11 @@ pub data Paperwork {
 }
 
 pub fn Paperwork.gather(take documents: List<Document>) -> Paperwork {
+  // Documents are refused just when a name is repeated, or there are too many pieces to count.
+  claim succeeds
+    == (has_unique_names(old documents)
+      and pieces_in((old documents).flat_map(cartons_on)) <= Int.max_value())
+
   // Nothing on a document is dropped or repeated, and nothing is added.
   claim if succeeds {
     is_permutation(result.cartons, (old documents).flat_map(cartons_on))
@@ -42,6 +49,7 @@ pub fn Paperwork.gather(take documents: List<Document>) -> Paperwork {
   proof reordered(documents, old documents, lines_on)
   proof reordered(documents, old documents, trailers_on)
   proof reordered(documents, old documents, moves_on)
+  proof judged_alike(documents, old documents)
   check_names(documents)
 
   var paperwork = Paperwork.joined(documents)
@@ -69,27 +77,8 @@ fn Paperwork.joined(take documents: List<Document>) -> Paperwork {
   paperwork
 }
 
-// Reordering the documents only reorders what's on them.
-proof fn reordered<T: Exact>(now: [Document], before: [Document], entries: fn(Document) -> [T]) {
-  require is_permutation(now, before)
-  claim is_permutation(now.flat_map(entries), before.flat_map(entries))
-
-  on_now = now.flat_map(entries)
-  on_before = before.flat_map(entries)
-  prove every entry in on_now + on_before {
-    on_now.count_of(entry) == on_before.count_of(entry)
-  } by {
-    counts_add_up(now, entries, entry)     // The count is a sum over the documents.
-    counts_add_up(before, entries, entry)  // So was the count before.
-
-    // A sum doesn't depend on their order.
-    permutation_sum(now, before, document => entries(document).count_of(entry))
-  }
-}
-
-proof fn counts_add_up<T: Exact>(documents: [Document], entries: fn(Document) -> [T], entry: T) {
-  claim documents.flat_map(entries).count_of(entry)
-    == documents.sum(document => entries(document).count_of(entry))
+spec fn pallets_on(document: Document) -> [Pallet] {
+  if document.contents is :notice(pallets) { pallets } else { [] }
 }
 
 spec fn cartons_on(document: Document) -> [Carton] {
@@ -112,32 +101,71 @@ spec fn moves_on(document: Document) -> [Move] {
   if document.contents is :repacking(moves) { moves } else { [] }
 }
 
+spec fn has_unique_names(documents: [Document]) -> Bool {
+  documents.all_distinct(document => (document.kind, document.id))
+    and documents.flat_map(pallets_on).all_distinct(pallet => pallet.id)
+    and every document in documents { lines_on(document).all_distinct(line => line.number) }
+}
+
 fn check_names(documents: [Document]) {
-  var names = Names {}
-  for document in documents {
-    names.add(document.kind, document.id, document.source)
+  claim succeeds == has_unique_names(documents)
+
+  var document_names = Names {}, pallet_names = Names {}
+  for done, document in documents {
+    invariant has_unique_names(documents[..done])
+    invariant document_names.seen.keys() == documents[..done].map(each => (each.kind, each.id))
+    invariant pallet_names.are_of(documents[..done].flat_map(pallets_on))
+
+    spec earlier = documents[..done].flat_map(pallets_on)
+    prove documents[..done + 1].flat_map(pallets_on) == earlier + pallets_on(document)
+    prove (earlier + pallets_on(document)).is_prefix_of(documents.flat_map(pallets_on))
+    document_names.add(document.kind, document.id, document.source)
     match document.contents {
-      :notice(pallets) => for pallet in pallets { names.add("pallet", pallet.id, pallet.source) }
-      :invoice(lines) => {
-        var numbers = Names {}
-        for line in lines { numbers.add("line", line.number, line.source) }
+      :notice(pallets) => for at, pallet in pallets {
+        invariant pallet_names.are_of(earlier + pallets[..at])
+        invariant (earlier + pallets[..at]).all_distinct(each => each.id)
+
+        prove documents.flat_map(pallets_on)[earlier.size + at] == pallet
+
+        pallet_names.add("pallet", pallet.id, pallet.source)
       }
+      :invoice(lines) => check_numbers(lines)
       :repacking(_) | :trailer(_) => {}
     }
   }
 }
 
-// Where each thing that may appear only once was seen.
-type Names { seen: Map<Text, Source> = Map() }
+fn check_numbers(lines: [InvoiceLine]) {
+  claim succeeds == lines.all_distinct(line => line.number)
+
+  var numbers = Names {}
+  for done, line in lines {
+    invariant every number: Text {
+      numbers.seen.has(("line", number)) == lines[..done].any(each => each.number == number)
+    }
+
+    numbers.add("line", line.number, line.source)
+  }
+}
+
+// Where each thing that may appear only once was seen, by its kind and id.
+type Names { seen: Map<(Text, Text), Source> = Map() }
 
 fn Names.add(edit self, kind: Str, id: Str, source: Source) {
-  name = "{kind} {id}"
-  if @seen.get(name) is some(first) { fail refusal.repeated(name, first, source) }
-  @seen[name] = source
+  if @seen.get((kind, id)) is some(first) { fail refusal.repeated("{kind} {id}", first, source) }
+  @seen[(kind, id)] = source
+}
+
+spec fn Names.are_of(self, pallets: [Pallet]) -> Bool {
+  every id: Text {
+    @seen.has(("pallet", id)) == pallets.any(pallet => pallet.id == id)
+  }
 }
 
 // Every total that's printed later is a part of this one, so none of them can overflow.
 fn check_total(cartons: [Carton]) {
+  claim succeeds == (pieces_in(cartons) <= Int.max_value())
+
   var total = 0
   for carton in cartons {
     for goods in carton.items {
