@@ -12,6 +12,11 @@ const max_depth = 16
 
 pub data Document { kind: Text, id: Text, source: Source, contents: Contents }
 
+// Whether a trailer list goes by its trailer's id, so that two for one trailer have the same name.
+pub spec fn Document.is_named_for_trailer(self) -> Bool {
+  if @contents is :trailer(trailer) { @kind == "trailer" and @id == trailer.id } else { true }
+}
+
 pub type Contents =
   | notice(List<Pallet>)
   | invoice(List<InvoiceLine>)
@@ -22,6 +27,8 @@ pub data Pallet { id: Text, cartons: List<Carton>, source: Source }
 pub data InvoiceLine { number: Text, goods: Goods, source: Source }
 
 pub fn read(file: Str, bytes: [u8]) -> Document {
+  claim if succeeds { result.is_named_for_trailer() }
+
   element = Xml.parse(bytes, max_depth) catch e {
     fail Refusal { source: Source { file, line: e.line }, message: e.message }
   }

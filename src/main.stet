@@ -55,6 +55,9 @@ fn main() -> u8 {
 }
 
 fn read_paperwork(files: [cli.File]) -> Paperwork {
+  // reconcile needs this to give each trailer its own lines.
+  claim if succeeds { result.trailers.all_distinct(trailer => trailer.id) }
+
   Paperwork.gather(files.map(file => documents.read("{file}", io.read(file.path()))))
 }
 

@@ -39,6 +39,11 @@ pub fn Paperwork.gather(take documents: List<Document>) -> Paperwork {
     is_permutation(result.moves, (old documents).flat_map(moves_on))
   }
 
+  // No trailer has two lists.
+  claim if succeeds and (old documents).all(document => document.is_named_for_trailer()) {
+    result.trailers.all_distinct(trailer => trailer.id)
+  }
+
   // No move comes before one that was made earlier.
   claim if succeeds {
     every at in 1..result.moves.size { result.moves[at - 1].at <= result.moves[at].at }
@@ -51,6 +56,8 @@ pub fn Paperwork.gather(take documents: List<Document>) -> Paperwork {
   proof reordered(documents, old documents, moves_on)
   proof judged_alike(documents, old documents)
   check_names(documents)
+  proof permutation_all(documents, old documents, document => document.is_named_for_trailer())
+  proof trailers_differ(documents)
 
   var paperwork = Paperwork.joined(documents)
   paperwork.moves.sort_by(move => move.at)

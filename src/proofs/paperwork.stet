@@ -34,3 +34,12 @@ proof fn judged_alike(now: [Document], before: [Document]) {
   permutation_distinct(now.flat_map(pallets_on), before.flat_map(pallets_on), pallet => pallet.id)
   permutation_has_same_items(now, before)
 }
+
+proof fn trailers_differ(documents: [Document]) {
+  claim if documents.all(document => document.is_named_for_trailer())
+      and documents.all_distinct(document => (document.kind, document.id)) {
+    documents.flat_map(trailers_on).all_distinct(trailer => trailer.id)
+  }
+
+  if documents.size > 0 { trailers_differ(documents[..documents.size - 1]) }
+}
