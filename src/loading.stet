@@ -50,6 +50,12 @@ pub fn load(cartons: [Carton], trailers: [Trailer]) -> List<Load> {
     }
   }
 
+  claim if succeeds {
+    every each in result {
+      every carton in each.cartons { cartons.has(carton) }
+    }
+  }
+
   trailer_of = trailers_by_pallet(trailers)
   var loads = trailers.map(trailer => Load { place: :trailer(trailer.id), cartons: [] })
   loads.push(Load { place: :dock, cartons: [] })
@@ -118,7 +124,16 @@ fn trailers_by_pallet(trailers: [Trailer]) -> Map<Text, Size> {
 // A pallet that a trailer lists, but that never arrived or was emptied at the dock.
 pub data EmptyPallet { trailer: Text, pallet: Text }
 
+pub spec fn EmptyPallet.is_listed_by(self, trailers: [Trailer]) -> Bool {
+  any trailer in trailers { trailer.id == @trailer and trailer.pallets.has(@pallet) }
+}
+
 pub fn empty_pallets(cartons: [Carton], trailers: [Trailer]) -> List<EmptyPallet> {
+  claim every empty: EmptyPallet {
+    result.has(empty)
+      == (empty.is_listed_by(trailers) and cartons.all(carton => carton.pallet != empty.pallet))
+  }
+
   in_use = Set.of(cartons.map(carton => carton.pallet))
   trailers.flat_map(trailer => {
     empty = trailer.pallets.filter(pallet => not in_use.has(pallet))

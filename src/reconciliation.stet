@@ -31,6 +31,17 @@ pub fn reconcile(paperwork: Paperwork) -> Reconciliation {
     }
   }
 
+  // Nothing else is loaded.
+  claim if succeeds {
+    every load in result.loads {
+      every loaded in load.cartons {
+        any carton in paperwork.cartons {
+          loaded == Carton { ..carton, pallet: last_pallet(carton, paperwork.moves) }
+        }
+      }
+    }
+  }
+
   // There's a load for each trailer, and then one for the dock.
   claim if succeeds {
     result.loads.size == paperwork.trailers.size + 1
@@ -147,9 +158,23 @@ pub fn reconcile(paperwork: Paperwork) -> Reconciliation {
     }
   }
 
+  // A pallet is flagged as empty just when a trailer lists it, and no carton ends up on it.
+  claim if succeeds {
+    every empty: EmptyPallet {
+      result.empty_pallets.has(empty)
+        == (empty.is_listed_by(paperwork.trailers)
+          and paperwork.cartons.all(carton => last_pallet(carton, paperwork.moves) != empty.pallet))
+    }
+  }
+
   var floor = Dock.receive(paperwork.cartons)
   floor.repack(paperwork.moves)
   cartons = floor.carton_list()
+  prove cartons == paperwork.cartons.map(carton => Carton {
+    ..carton,
+    pallet: last_pallet(carton, paperwork.moves),
+  })
+
   loads = loading.load(cartons, paperwork.trailers)
 
   // The dock's load is last, so the trailers' goods are allocated first.
