@@ -32,6 +32,24 @@ table Exit    | code: u8 {
 }
 
 fn main() -> u8 {
+  // Files are written only as one whole folder, and only for paperwork that was accepted.
+  claim never uses files except [
+    files.read,
+    file_trees.save_tree_with,
+    file_trees.TreeWriter.add_file,
+  ]
+  claim file_trees.save_tree_with.calls.size <= 1
+  claim before file_trees.save_tree_with(_, _, _) { reconciliation.reconcile returned _ }
+
+  // For accepted paperwork, the exit code is 3 unless the folder is saved, and otherwise says
+  // whether anything is flagged.
+  claim not reconciliation.reconcile returned _
+    or file_trees.save_tree_with returned _
+    or result == 3
+  claim every reconciliation.reconcile(_) returned reconciled {
+    result == 3 or result == if report.is_all_clear(reconciled) { 0 } else { 1 }
+  }
+
   options = cli.read<Options>("loadmatch") catch e { return cli.report(e) }
   reconciled = reconciliation.reconcile(read_paperwork(options.files)) catch e {
     return match e {

@@ -6,6 +6,9 @@ import ./reconciliation { Reconciliation }
 pub data Report { text: Text, has_flags: Bool }
 
 pub fn Report.of(reconciled: Reconciliation) -> Report {
+  proved require reconciled.shortages.size == reconciled.invoice_lines.size
+  claim result.has_flags == not is_all_clear(reconciled)
+
   var text = ""
   for load in reconciled.loads {
     text.add(match load.place {
@@ -19,7 +22,16 @@ pub fn Report.of(reconciled: Reconciliation) -> Report {
   Report { text, has_flags: not flags.is_empty() }
 }
 
+pub spec fn is_all_clear(reconciled: Reconciliation) -> Bool {
+  reconciled.shortages.all(missing => missing == 0)
+    and reconciled.packing_lines.all(line => line.heading.outcome is :invoiced(_))
+    and reconciled.empty_pallets.is_empty()
+}
+
 fn shortages(reconciled: Reconciliation) -> List<Text> {
+  proved require reconciled.shortages.size == reconciled.invoice_lines.size
+  claim result.size == reconciled.shortages.count(missing => missing > 0)
+
   var flags = List<Text>()
   for at, line in reconciled.invoice_lines {
     missing = reconciled.shortages[at]
@@ -35,6 +47,9 @@ fn shortages(reconciled: Reconciliation) -> List<Text> {
 }
 
 fn flagged_goods(reconciled: Reconciliation) -> List<Text> {
+  claim result.size
+    == reconciled.packing_lines.count(line => line.heading.outcome is not :invoiced(_))
+
   invoices = Set.of(reconciled.invoice_lines.map(line => line.goods.invoice))
   var flags = List<Text>()
   for line in reconciled.packing_lines {
