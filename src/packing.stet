@@ -101,6 +101,9 @@ pub spec fn pieces_in_parts(parts: [Part], area: Area, article: Article) -> Int 
 pub data PackingLine { heading: Heading, pieces: Pieces, parts: List<Part> }
 
 pub fn packing_lines(parts: [Part]) -> List<PackingLine> {
+  proved require parts.sum(part => part.pieces) <= Int.max_value()
+  claim never panics
+
   // **Goods with different origins are never combined on one line.**
   claim every line in result {
     every part in line.parts { part.lot.goods.origin == line.heading.origin }

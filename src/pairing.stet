@@ -89,6 +89,8 @@ fn fill_from(
 
   var pairs = List<Pair>()
   while left > 0 and queue.last() is some(line) {
+    decreases left + queue.size
+
     pieces = min(left, lines[line].pieces)
     if pieces > 0 { pairs.push(Pair { lot, line, pieces }) }
     left -= pieces

@@ -18,6 +18,11 @@ pub data Reconciliation {
 }
 
 pub fn reconcile(paperwork: Paperwork) -> Reconciliation {
+  // Gathering has refused any total that's too large, so there's always an answer.
+  proved require pieces_in(paperwork.cartons) <= Int.max_value()
+  claim never panics
+  claim terminates
+
   // **Paperwork is refused just when it contradicts itself.**
   claim succeeds == is_consistent(paperwork)
 
