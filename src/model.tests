@@ -102,120 +102,236 @@ fn World.repacking(self) -> (Text, List<Pallet>) {
   ("<repacking id='R'>{moves}</repacking>", pallets)
 }
 
-// One piece that arrived, with the line and the flag that its packing list should show.
-data Piece { place: Destination, article: Article, line: Text = "-", flag: Text = " SURPLUS" }
+// What became of a piece. A mismatched one has the origin that its line declares.
+type Fate = filled(line: Int) | mismatched(line: Int, declared: Origin) | spare
+
+// Pieces share a row of a packing list just when they have all this in common.
+data Row { place: Destination, article: Article, fate: Fate = :spare }
+
+// One piece that arrived.
+data Piece { row: Row, carton: Int }
 
 // One piece that was invoiced.
 data Slot { line: Int, article: Article }
 
-// Rows of text, and the pieces that each should show.
-type Tally = Map<Text, Int>
+// A carton where it ends up, and the pieces in each of its items.
+data Placed { place: Destination, pallet: Pallet, id: Int, items: List<(Article, Int)> }
 
-data Printed { cartons: Tally = Map(), goods: Tally = Map(), shortages: Tally = Map() }
+// How the day ends.
+data Model { cartons: List<Placed>, pieces: List<Piece>, unfilled: List<Slot> }
 
-fn Article.words(self) -> Text { "{@sku} {@origin.name.upper_ascii()}" }
-
-fn World.expected(self) -> Printed {
+// Returns the cartons in the order that their goods are allocated.
+fn World.placed(self) -> List<Placed> {
   (_, pallets) = @repacking()
-  var printed = Printed {}, pieces = List<Piece>(), slots = List<Slot>()
+  var placed = List<Placed>()
   for place in Destination.all {
     for arrived_on in Pallet.all {
       for id, carton in @cartons {
         if carton.pallet != arrived_on or @destinations[Int(pallets[id])] != place { continue }
-        label = "{place} {pallets[id]} {id} N"
-        if carton.items.is_empty() { printed.cartons["{label} - - -"] = 0 }
-        for item in carton.items {
-          for _ in 0..item.pieces(notice_box) {
-            printed.cartons.increment("{label} {item.article.invoice} {item.article.words()}")
-            pieces.push(Piece { place, article: item.article })
-          }
-        }
+        items = carton.items.map(item => (item.article, item.pieces(notice_box)))
+        placed.push(Placed { place, pallet: pallets[id], id, items })
       }
     }
   }
 
-  for line, entry in @lines {
+  placed
+}
+
+fn Model.of(world: World) -> Model {
+  cartons = world.placed()
+  var pieces = List<Piece>(), slots = List<Slot>()
+  for carton in cartons {
+    for (article, count) in carton.items {
+      pieces.grow_by(count, Piece { row: Row { place: carton.place, article }, carton: carton.id })
+    }
+  }
+
+  for line, entry in world.lines {
     slots.grow_by(entry.pieces(invoice_box), Slot { line, article: entry.article })
   }
 
   fill(edit slots, edit pieces)
-  for slot in slots {
-    printed.shortages.increment("{slot.article.invoice} line {slot.line}")
-  }
-
-  for piece in pieces {
-    article = piece.article
-    printed.goods.increment(
-      "{piece.place} {article.invoice} {piece.line} {article.words()}{piece.flag}"
-    )
-  }
-
-  printed
+  Model { cartons, pieces, unfilled: slots }
 }
 
 // Each piece takes the first slot for its article. Then each that's left takes the first slot that
 // differs only in origin.
 fn fill(edit slots: List<Slot>, edit pieces: List<Piece>) {
   for edit piece in pieces {
-    at = slots.find_where(slot => slot.article == piece.article) else continue
-    piece.line = "{slots.remove(at).line}"
-    piece.flag = ""
+    at = slots.find_where(slot => slot.article == piece.row.article) else continue
+    piece.row.fate = :filled(slots.remove(at).line)
   }
 
   for edit piece in pieces {
-    if piece.line != "-" { continue }
-    at = slots.find_where(
-      slot => Article { ..slot.article, origin: piece.article.origin } == piece.article
-    ) else continue
+    if piece.row.fate != :spare { continue }
+    article = piece.row.article
+    at = slots.find_where(slot => Article { ..slot.article, origin: article.origin } == article)
+      else continue
     slot = slots.remove(at)
-    piece.flag =
-      " ORIGIN MISMATCH: line {slot.line} declares {slot.article.origin.name.upper_ascii()}"
+    piece.row.fate = :mismatched(slot.line, slot.article.origin)
   }
 }
 
-// Adds a table's rows, without its header. `column` is the one that has the pieces.
-fn add_rows(edit tally: Tally, place: Destination, rows: Str, column: Int) {
-  for row in rows.lines()[1..] {
-    var words = row.words().list()
-    pieces = words.remove(column).to_int() else panic("that isn't a number")
-    tally.get_or_insert("{place} {words.join(" ")}", 0) += pieces
-  }
+fn Origin.code(self) -> Text { @name.upper_ascii() }
+
+fn counted(count: Int, noun: Str) -> Text { "{count} {noun}{if count == 1 { "" } else { "s" }}" }
+
+fn Article.amount(self, count: Int) -> Text {
+  "{counted(count, "piece")} of {@sku} from {@origin.code()}"
 }
 
-fn World.actual(self) -> (Printed, Report) {
-  (repacking, _) = @repacking()
-  texts = [@trailer(:t2), @invoice(:i2), repacking, @notice(), @invoice(:i1), @trailer(:t1)]
-  reconciled =
-    reconciliation.reconcile(Paperwork.gather(texts.map(text => documents.read("x", text))))
+table stage(fate: Fate) -> Int {
+  :filled(_)        => 0
+  :mismatched(_, _) => 1
+  :spare            => 2
+}
 
-  var printed = Printed {}
-  for at, file in packing_list.files(reconciled) {
-    place = Destination.all[at]
-    expect file.name.ends_with("{place}.txt")
-    sections = file.text.split_text("\n\n").list()
-    add_rows(edit printed.goods, place, sections[1], 4)
-    add_rows(edit printed.cartons, place, sections[2], 6)
-  }
+fn Row.position(self) -> (Int, Int, Int) {
+  line = if @fate is :filled(number) | :mismatched(number, _) { number } else { 0 }
+  (Int(@article.invoice), stage(@fate), line)
+}
 
-  summary = Report.of(reconciled)
-  for line in summary.text.lines() {
-    if line.words().list() is ["SHORTAGE:", pieces, .., invoice, "line", number] {
-      printed.shortages["{invoice} line {number}"] =
-        pieces.to_int() else panic("that isn't a number")
+// Returns each row once, in the order of their first pieces.
+fn Model.rows(self) -> List<Row> { Set.of(@pieces.map(piece => piece.row)).keys() }
+
+fn Model.totals(self, place: Destination) -> Text {
+  pallets =
+    Pallet.all.count(pallet => @cartons.any(each => each.place == place and each.pallet == pallet))
+  cartons = @cartons.count(carton => carton.place == place)
+  pieces = @pieces.count(piece => piece.row.place == place)
+  "{counted(pallets, "pallet")}, {counted(cartons, "carton")}, {counted(pieces, "piece")}"
+}
+
+fn Model.goods_rows(self, place: Destination) -> List<Text> {
+  @rows().filter(row => row.place == place).sorted_by(row => row.position()).map(row => {
+    article = row.article
+    goods = "{article.sku} {article.origin.code()} {@pieces.count(piece => piece.row == row)}"
+    match row.fate {
+      :filled(line) => "{article.invoice} {line} {goods}"
+      :mismatched(line, declared) =>
+        "{article.invoice} - {goods} ORIGIN MISMATCH: line {line} declares {declared.code()}"
+      :spare => "{article.invoice} - {goods} SURPLUS"
+    }
+  })
+}
+
+fn Model.carton_rows(self, place: Destination) -> List<Text> {
+  var rows = List<Text>()
+  for carton in @cartons.sorted_by(each => (Int(each.pallet), each.id)) {
+    if carton.place != place { continue }
+    label = "{carton.pallet} {carton.id} N"
+    if carton.items.is_empty() { rows.push("{label} - - - 0") }
+    for (article, count) in carton.items {
+      rows.push("{label} {article.invoice} {article.sku} {article.origin.code()} {count}")
     }
   }
 
-  (printed, summary)
+  rows
+}
+
+// A file's lines, with one space between words.
+data Page { name: Text, lines: List<Text> }
+
+fn Model.list(self, place: Destination) -> Page {
+  var page = if place == :dock {
+    Page { name: "dock.txt", lines: ["REMAINING AT THE DOCK"] }
+  } else {
+    Page { name: "trailer-{place}.txt", lines: ["PACKING LIST FOR TRAILER {place}"] }
+  }
+
+  page.lines += [@totals(place), "", "Invoice Line SKU Origin Pieces Flag"]
+  page.lines += @goods_rows(place)
+  page.lines += ["", "Pallet Carton Notice Invoice SKU Origin Pieces"]
+  page.lines += @carton_rows(place)
+  page
+}
+
+fn Model.shortages(self, world: World) -> List<Text> {
+  var flags = List<Text>()
+  for invoice in Invoice.all {
+    for number, line in world.lines {
+      missing = @unfilled.count(slot => slot.line == number)
+      if line.article.invoice != invoice or missing == 0 { continue }
+      flags.push(
+        "SHORTAGE: {line.article.amount(missing)} didn't arrive, "
+          + "of {line.pieces(invoice_box)} on invoice {invoice} line {number}"
+      )
+    }
+  }
+
+  flags
+}
+
+fn Model.flag(self, row: Row, world: World) -> Text? {
+  pieces = @pieces.filter(piece => piece.row == row)
+  ids = Set.of(pieces.map(piece => "{piece.carton}")).keys()
+  place = if row.place == :dock { "the dock" } else { "trailer {row.place}" }
+  found = "({place}, carton{if ids.size == 1 { "" } else { "s" }} {ids.join(", ")})"
+  goods = row.article.amount(pieces.size)
+  invoice = row.article.invoice
+  match row.fate {
+    :filled(_) => none
+    :mismatched(line, declared) => "ORIGIN MISMATCH: {goods}, where invoice {invoice} line {line} "
+      + "declares {declared.code()} {found}"
+    :spare if world.lines.any(line => line.article.invoice == invoice) =>
+      "SURPLUS: {goods}, beyond invoice {invoice} {found}"
+    :spare => "SURPLUS: {goods}, for invoice {invoice}, of which no lines were given {found}"
+  }
+}
+
+fn Model.flags(self, world: World) -> List<Text> {
+  var flags = @shortages(world)
+  flags += @rows().sorted_by(row => stage(row.fate)).filter_map(row => @flag(row, world))
+  for trailer in [Destination.t1, :t2] {
+    for pallet in Pallet.all {
+      if world.destinations[Int(pallet)] != trailer { continue }
+      if @cartons.any(carton => carton.pallet == pallet) { continue }
+      flags.push("EMPTY PALLET: trailer {trailer} lists pallet {pallet}, which holds no cartons")
+    }
+  }
+
+  flags
+}
+
+data Printed { lists: List<Page>, report: List<Text>, has_flags: Bool }
+
+fn expected(world: World) -> Printed {
+  model = Model.of(world)
+  flags = model.flags(world)
+  var lines: List<Text> = [
+    "Trailer t1: {model.totals(:t1)}",
+    "Trailer t2: {model.totals(:t2)}",
+    "At the dock: {model.totals(:dock)}",
+    "",
+  ]
+  if flags.is_empty() { lines.push("Nothing is flagged.") }
+  Printed {
+    lists: Destination.all.map(place => model.list(place)),
+    report: lines + flags,
+    has_flags: not flags.is_empty(),
+  }
+}
+
+fn lines_of(text: Str) -> List<Text> { text.lines().map(line => line.words().list().join(" ")) }
+
+fn actual(world: World) -> Printed {
+  (repacking, _) = world.repacking()
+  texts = [
+    world.trailer(:t2),
+    world.invoice(:i2),
+    repacking,
+    world.notice(),
+    world.invoice(:i1),
+    world.trailer(:t1),
+  ]
+  reconciled =
+    reconciliation.reconcile(Paperwork.gather(texts.map(text => documents.read("x", text))))
+  lists =
+    packing_list.files(reconciled).map(file => Page { name: file.name, lines: lines_of(file.text) })
+  summary = Report.of(reconciled)
+  Printed { lists, report: lines_of(summary.text), has_flags: summary.has_flags }
 }
 
 test "the lists and the report agree with a model that follows each piece" (world: World) {
-  expected = world.expected()
-  (printed, summary) = world.actual()
-  expect printed == expected
-
-  (_, pallets) = world.repacking()
-  lacks_pallet =
-    Pallet.all.any(pallet => world.destinations[Int(pallet)] != :dock and not pallets.has(pallet))
-  has_odd_goods = expected.goods.any((row, _) => row.contains(" - "))
-  expect summary.has_flags == (lacks_pallet or has_odd_goods or not expected.shortages.is_empty())
+  expect actual(world) == expected(world)
 }
