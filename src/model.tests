@@ -1,106 +1,12 @@
 // Checks the whole path from XML to the printed lists against a model that follows each single
 // piece. The model shares no code with the program.
+import random
 import ./documents
 import ./packing_list
 import ./paperwork { Paperwork }
 import ./reconciliation
 import ./report { Report }
-
-// There are few of each thing, so that generated goods often compete for the same lines.
-type Invoice = i1 | i2
-type Sku = bolt | nut
-type Origin = mx | us | cn
-type Pallet = p1 | p2 | p3 | p4
-type Destination = t1 | t2 | dock
-type Unit = piece | box | case
-type Quantity = Int where 1 <= it <= 3
-
-data Article { invoice: Invoice, sku: Sku, origin: Origin }
-data Entry { article: Article, quantity: Quantity, unit: Unit }
-data Parcel { pallet: Pallet, items: List<Entry> } where items.size <= 4
-data Step { carton: u8, to: Pallet }
-
-// A carton's id and a line's number are their positions, and a pallet's position picks its
-// destination.
-data World {
-  cartons: List<Parcel>,
-  lines: List<Entry>,
-  steps: List<Step>,
-  destinations: [Destination; 4],
-} where cartons.size <= 8, lines.size <= 8, steps.size <= 12
-
-// The notice and the invoices disagree about the size of a box.
-const notice_box = 2
-const invoice_box = 3
-
-fn Entry.pieces(self, box: Int) -> Int {
-  match @unit {
-    :piece => @quantity
-    :box => @quantity * box
-    :case => @quantity * 2 * box
-  }
-}
-
-fn packs(box: Int) -> Text {
-  Sku.all
-    .map(sku => {
-      "<pack sku='{sku}' unit='box' contains='{box}' of='piece'/>"
-        + "<pack sku='{sku}' unit='case' contains='2' of='box'/>"
-    })
-    .join("")
-}
-
-fn Entry.attributes(self) -> Text {
-  "sku='{@article.sku}' origin='{@article.origin}' quantity='{@quantity}' unit='{@unit}'"
-}
-
-fn World.notice(self) -> Text {
-  var text = "<shipping-notice id='N' invoice='i1'>{packs(notice_box)}"
-  for pallet in Pallet.all {
-    text.add("<pallet id='{pallet}'>")
-    for id, carton in @cartons {
-      if carton.pallet != pallet { continue }
-      items = carton.items.map(item => {
-        "<item {item.attributes()} {if item.article.invoice == :i2 { "invoice='i2'" } else { "" }}/>"
-      })
-
-      text.add("<carton id='{id}'>{items.join("")}</carton>")
-    }
-
-    text.add("</pallet>")
-  }
-
-  text + "</shipping-notice>"
-}
-
-fn World.invoice(self, id: Invoice) -> Text {
-  var text = "<invoice id='{id}'>{packs(invoice_box)}"
-  for number, line in @lines {
-    if line.article.invoice == id { text.add("<line number='{number}' {line.attributes()}/>") }
-  }
-
-  text + "</invoice>"
-}
-
-fn World.trailer(self, id: Destination) -> Text {
-  pallets = Pallet.all.filter(pallet => @destinations[Int(pallet)] == id)
-  "<trailer id='{id}'>{pallets.map(pallet => "<pallet id='{pallet}'/>").join("")}</trailer>"
-}
-
-// Returns the repacking record, with its latest move first, and the pallet that each carton ends
-// on.
-fn World.repacking(self) -> (Text, List<Pallet>) {
-  var pallets = @cartons.map(carton => carton.pallet), moves = ""
-  for minute, step in @steps {
-    if @cartons.is_empty() { break }
-    id = Int(step.carton) % @cartons.size
-    at = "2027-01-07T08:{minute.zero_pad(2)}:00Z"
-    moves = "<move at='{at}' carton='{id}' from='{pallets[id]}' to='{step.to}'/>{moves}"
-    pallets[id] = step.to
-  }
-
-  ("<repacking id='R'>{moves}</repacking>", pallets)
-}
+import ./worlds { Article, Destination, Invoice, Notice, Origin, Pallet, World, invoice_box }
 
 // What became of a piece. A mismatched one has the origin that its line declares.
 type Fate = filled(line: Int) | mismatched(line: Int, declared: Origin) | spare
@@ -115,30 +21,49 @@ data Piece { row: Row, carton: Int }
 data Slot { line: Int, article: Article }
 
 // A carton where it ends up, and the pieces in each of its items.
-data Placed { place: Destination, pallet: Pallet, id: Int, items: List<(Article, Int)> }
+data Placed {
+  place: Destination,
+  pallet: Pallet,
+  id: Int,
+  notice: Notice,
+  items: List<(Article, Int)>,
+}
 
 // How the day ends.
 data Model { cartons: List<Placed>, pieces: List<Piece>, unfilled: List<Slot> }
 
+// Returns the pallet that each carton ends on.
+fn follow_moves(world: World) -> List<Pallet> {
+  var pallets = world.cartons.map(carton => carton.pallet)
+  moves = world.moves()
+  for at in worlds.order_of(moves.map(move => move.step)) {
+    move = moves[at]
+    pallets[move.carton] = move.step.to
+  }
+
+  pallets
+}
+
 // Returns the cartons in the order that their goods are allocated.
-fn World.placed(self) -> List<Placed> {
-  (_, pallets) = @repacking()
+fn placed_cartons(world: World) -> List<Placed> {
+  pallets = follow_moves(world)
   var placed = List<Placed>()
-  for place in Destination.all {
-    for arrived_on in Pallet.all {
-      for id, carton in @cartons {
-        if carton.pallet != arrived_on or @destinations[Int(pallets[id])] != place { continue }
-        items = carton.items.map(item => (item.article, item.pieces(notice_box)))
-        placed.push(Placed { place, pallet: pallets[id], id, items })
+  for notice in Notice.all {
+    for arrived_on in world.pallets_on(notice) {
+      for id, carton in world.cartons {
+        if carton.pallet != arrived_on { continue }
+        pallet = pallets[id]
+        items = carton.items.map(item => (item.article, item.pieces(notice.box)))
+        placed.push(Placed { place: world.destinations[Int(pallet)], pallet, id, notice, items })
       }
     }
   }
 
-  placed
+  placed.sorted_by(carton => Int(carton.place))
 }
 
 fn Model.of(world: World) -> Model {
-  cartons = world.placed()
+  cartons = placed_cartons(world)
   var pieces = List<Piece>(), slots = List<Slot>()
   for carton in cartons {
     for (article, count) in carton.items {
@@ -219,7 +144,7 @@ fn Model.carton_rows(self, place: Destination) -> List<Text> {
   var rows = List<Text>()
   for carton in @cartons.sorted_by(each => (Int(each.pallet), each.id)) {
     if carton.place != place { continue }
-    label = "{carton.pallet} {carton.id} N"
+    label = "{carton.pallet} {carton.id} {carton.notice}"
     if carton.items.is_empty() { rows.push("{label} - - - 0") }
     for (article, count) in carton.items {
       rows.push("{label} {article.invoice} {article.sku} {article.origin.code()} {count}")
@@ -314,16 +239,7 @@ fn expected(world: World) -> Printed {
 
 fn lines_of(text: Str) -> List<Text> { text.lines().map(line => line.words().list().join(" ")) }
 
-fn actual(world: World) -> Printed {
-  (repacking, _) = world.repacking()
-  texts = [
-    world.trailer(:t2),
-    world.invoice(:i2),
-    repacking,
-    world.notice(),
-    world.invoice(:i1),
-    world.trailer(:t1),
-  ]
+fn actual(texts: [Text]) -> Printed {
   reconciled =
     reconciliation.reconcile(Paperwork.gather(texts.map(text => documents.read("x", text))))
   lists =
@@ -332,6 +248,11 @@ fn actual(world: World) -> Printed {
   Printed { lists, report: lines_of(summary.text), has_flags: summary.has_flags }
 }
 
-test "the lists and the report agree with a model that follows each piece" (world: World) {
-  expect actual(world) == expected(world)
+test "the lists and the report agree with a model that follows each piece" (
+  world: World,
+  seed: u64,
+) {
+  var texts = world.documents(), rng = random.new(seed)
+  rng.shuffle(edit texts)
+  expect actual(texts) == expected(world)
 }
