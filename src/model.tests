@@ -6,7 +6,9 @@ import ./packing_list
 import ./paperwork { Paperwork }
 import ./reconciliation
 import ./report { Report }
-import ./worlds { Article, Destination, Invoice, Notice, Origin, Pallet, World, invoice_box }
+import ./worlds {
+  Article, Destination, Invoice, Minute, Move, Notice, Origin, Pallet, World, invoice_box,
+}
 
 // What became of a piece. A mismatched one has the origin that its line declares.
 type Fate = filled(line: Int) | mismatched(line: Int, declared: Origin) | spare
@@ -32,12 +34,20 @@ data Placed {
 // How the day ends.
 data Model { cartons: List<Placed>, pieces: List<Piece>, unfilled: List<Slot> }
 
+data Contradiction { message: Text }
+
 // Returns the pallet that each carton ends on.
-fn follow_moves(world: World) -> List<Pallet> {
+fn follow_moves(world: World, moves: [Move]) -> List<Pallet> {
   var pallets = world.cartons.map(carton => carton.pallet)
-  moves = world.moves()
   for at in worlds.order_of(moves.map(move => move.step)) {
     move = moves[at]
+    pallet = pallets.get(move.carton)
+      else fail Contradiction { message: "carton {move.carton} is on no shipping notice" }
+    if pallet != move.from {
+      message = "carton {move.carton} was on pallet {pallet} at that time, not on {move.from}"
+      fail Contradiction { message }
+    }
+
     pallets[move.carton] = move.step.to
   }
 
@@ -45,8 +55,8 @@ fn follow_moves(world: World) -> List<Pallet> {
 }
 
 // Returns the cartons in the order that their goods are allocated.
-fn placed_cartons(world: World) -> List<Placed> {
-  pallets = follow_moves(world)
+fn placed_cartons(world: World, moves: [Move]) -> List<Placed> {
+  pallets = follow_moves(world, moves)
   var placed = List<Placed>()
   for notice in Notice.all {
     for arrived_on in world.pallets_on(notice) {
@@ -62,8 +72,8 @@ fn placed_cartons(world: World) -> List<Placed> {
   placed.sorted_by(carton => Int(carton.place))
 }
 
-fn Model.of(world: World) -> Model {
-  cartons = placed_cartons(world)
+fn Model.of(world: World, moves: [Move]) -> Model {
+  cartons = placed_cartons(world, moves)
   var pieces = List<Piece>(), slots = List<Slot>()
   for carton in cartons {
     for (article, count) in carton.items {
@@ -220,8 +230,8 @@ fn Model.flags(self, world: World) -> List<Text> {
 
 data Printed { lists: List<Page>, report: List<Text>, has_flags: Bool }
 
-fn expected(world: World) -> Printed {
-  model = Model.of(world)
+fn expected(world: World, moves: [Move]) -> Printed {
+  model = Model.of(world, moves)
   flags = model.flags(world)
   var lines: List<Text> = [
     "Trailer t1: {model.totals(:t1)}",
@@ -252,7 +262,109 @@ test "the lists and the report agree with a model that follows each piece" (
   world: World,
   seed: u64,
 ) {
-  var texts = world.documents(), rng = random.new(seed)
+  moves = world.moves()
+  var texts = world.documents(moves), rng = random.new(seed)
   rng.shuffle(edit texts)
-  expect actual(texts) == expected(world)
+  expect actual(texts) == expected(world, moves)
+}
+
+// A mistake in writing down one move. It may do no harm, or show only at a later move.
+type Slip = left_out | written_twice | carton(Number) | from(Pallet) | to(Pallet) | time(Minute)
+
+// A carton's id or a line's number, which the world may not have.
+type Number = Int where 0 <= it <= 8
+
+fn Slip.apply(self, edit moves: List<Move>, at: Size) {
+  match self {
+    :left_out => { _ = moves.remove(at) }
+    :written_twice => moves.push(moves[at])
+    :carton(id) => moves[at].carton = id
+    :from(pallet) => moves[at].from = pallet
+    :to(pallet) => moves[at].step.to = pallet
+    :time(minute) => moves[at].step.minute = minute
+  }
+}
+
+test "a slip in a move is refused just when the model can't follow it" (
+  world: World,
+  slip: Slip,
+  pick: u8,
+) {
+  var moves = world.moves()
+  if not moves.is_empty() { slip.apply(edit moves, Int(pick) % moves.size) }
+  texts = world.documents(moves)
+  printed = expected(world, moves) catch contradiction {
+    expect why_refused(texts) == contradiction.message
+    return
+  }
+
+  expect actual(texts) == printed
+}
+
+fn why_refused(texts: [Text]) -> Text? {
+  _ = actual(texts) catch refused { return refused.message }
+  none
+}
+
+// Returns the world's documents, with one more element at the end of the one that has this id.
+fn with_element(world: World, id: Str, element: Str) -> List<Text> {
+  var texts = world.documents(world.moves())
+  edit text = texts.first_where(each => each.contains(" id='{id}'")) else panic("no such document")
+  text.insert(text.find_last('<') else panic("no closing tag"), element)
+  texts
+}
+
+fn refusal_if(is_repeated: Bool, name: Str) -> Text? {
+  if is_repeated { "{name} already appears at x:1" } else { none }
+}
+
+test "one more carton is refused just when a notice has it" (
+  world: World,
+  notice: Notice,
+  id: Number,
+) {
+  texts = with_element(world, notice.name, "<pallet id='p6'><carton id='{id}'/></pallet>")
+  expect why_refused(texts) == refusal_if(id < world.cartons.size, "carton {id}")
+}
+
+test "one more pallet is refused just when a notice has it" (
+  world: World,
+  notice: Notice,
+  pallet: Pallet,
+) {
+  texts = with_element(world, notice.name, "<pallet id='{pallet}'/>")
+  expect why_refused(texts) == refusal_if(pallet != :p5, "pallet {pallet}")
+}
+
+test "one more line is refused just when its invoice has it" (
+  world: World,
+  invoice: Invoice,
+  number: Number,
+) {
+  line = "<line number='{number}' sku='nut' quantity='1' unit='piece' origin='MX'/>"
+  is_repeated = world.lines.get(number) is some(first) and first.article.invoice == invoice
+  expect why_refused(with_element(world, invoice.name, line))
+    == refusal_if(is_repeated, "line {number}")
+}
+
+test "a trailer can list one more pallet just when none lists it" (
+  world: World,
+  is_first: Bool,
+  pallet: Pallet,
+) {
+  texts = with_element(world, if is_first { "t1" } else { "t2" }, "<pallet id='{pallet}'/>")
+  listed = world.destinations[Int(pallet)]
+  if listed == :dock {
+    expect why_refused(texts) is none
+  } else {
+    first = if is_first { Destination.t1 } else { listed }
+    expect why_refused(texts) == "pallet {pallet} is already listed for trailer {first}"
+  }
+}
+
+test "no document can be given twice" (world: World, pick: u8) {
+  texts = world.documents(world.moves())
+  again = texts[Int(pick) % texts.size]
+  (kind, some(rest)) = again[1..].cut_text(" id='") else panic("no id")
+  expect why_refused(texts + [again]) == "{kind} {rest[..2]} already appears at x:1"
 }

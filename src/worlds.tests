@@ -86,10 +86,10 @@ pub fn World.moves(self) -> List<Move> {
   moves
 }
 
-pub fn World.documents(self) -> List<Text> {
+pub fn World.documents(self, moves: [Move]) -> List<Text> {
   Notice.all.map(id => @notice(id))
     + Invoice.all.map(id => @invoice(id))
-    + Record.all.map(id => @repacking(id))
+    + Record.all.map(id => repacking(id, moves))
     + [@trailer(:t1), @trailer(:t2)]
 }
 
@@ -140,9 +140,9 @@ fn World.trailer(self, id: Destination) -> Text {
   "<trailer id='{id}'>{pallets.map(pallet => "<pallet id='{pallet}'/>").join("")}</trailer>"
 }
 
-fn World.repacking(self, id: Record) -> Text {
+fn repacking(id: Record, moves: [Move]) -> Text {
   var text = "<repacking id='{id}'>"
-  for move in @moves() {
+  for move in moves {
     step = move.step
     if step.record != id { continue }
     at = "2027-01-07T{step.zone.hour}:{step.minute.zero_pad(2)}:00{step.zone.offset}"
