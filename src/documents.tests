@@ -76,6 +76,45 @@ test "a carton in the wrong place isn't skipped" {
     == "1: <pallet> can't contain <carton>"
 }
 
+// Every element of the four formats, as the opening tags that lead to it.
+fn paths() -> List<List<Text>> {
+  goods = "sku='A' quantity='1' unit='piece' origin='MX'"
+  pack = "pack sku='A' unit='box' contains='2' of='piece'"
+  notice = "shipping-notice id='N1' invoice='I1'"
+  deepest: List<List<Text>> = [
+    [notice, "pallet id='P1'", "carton id='C1'", "item {goods}"],
+    [notice, pack],
+    ["invoice id='I1'", "line number='1' {goods}"],
+    ["invoice id='I1'", pack],
+    ["repacking id='R1'", "move at='2027-01-07T08:00:00Z' carton='C1' from='P1' to='P2'"],
+    ["trailer id='T1'", "pallet id='P1'"],
+  ]
+  deepest.flat_map(path => List.filled_by(path.size, depth => copy path[..depth + 1]))
+}
+
+fn name_in(tag: Str) -> Str { tag.cut(' ').0 }
+
+// Nests the path's elements, one to a line, with another tag for the last.
+fn nested(path: [Text], last: Str, children: Str = "") -> Text {
+  var text = "<{last}>{children}</{name_in(last)}>"
+  for tag in reverse path[..path.size - 1] { text = "<{tag}>\n{text}</{name_in(tag)}>" }
+  text
+}
+
+test "every element refuses an unknown attribute or child, and needs each of its attributes" {
+  for path in paths() {
+    tag = path[path.size - 1]
+    element = "{path.size}: <{name_in(tag)}>"
+    expect why_refused(nested(path, tag)) == "accepted"
+    expect why_refused(nested(path, "{tag} note='x'")) == "{element} can't have the attribute note"
+    expect why_refused(nested(path, tag, "<note/>")) == "{element} can't contain <note>"
+    for attribute in tag.words().list()[1..] {
+      expect why_refused(nested(path, tag.replace(" {attribute}", "")))
+        == "{element} needs the attribute {attribute.cut('=').0}"
+    }
+  }
+}
+
 test "other files are refused" {
   expect why_refused("<order/>")
     == "1: <order> isn't <shipping-notice>, <invoice>, <repacking> or <trailer>"
