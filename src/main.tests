@@ -13,6 +13,16 @@ const notice = """
 const invoice = """
   <invoice id="I1"><line number="1" sku="BOLT" quantity="5" unit="piece" origin="MX"/></invoice>
   """
+const second_notice = """
+  <shipping-notice id="N2" invoice="I1">
+    <pallet id="P2"><carton id="C1"/></pallet>
+  </shipping-notice>
+  """
+const repacking = """
+  <repacking id="R1">
+    <move at="2027-01-07T08:00:00Z" carton="C1" from="P2" to="P3"/>
+  </repacking>
+  """
 
 fn with_tool(scene: fn()) {
   files: List<(Str, [u8])> = [
@@ -50,14 +60,37 @@ test "a flag gives exit code 1, and the lists are still written" with scenarios 
 test "input that can't be used gives exit code 2, and no lists" with scenarios {
   (files, message) = each(
     ("notice t1 t2", "t2:1: pallet P1 is already listed for trailer T1"),
+    ("again notice", "again:2: carton C1 already appears at notice:3"),
+    ("notice moves", "moves:2: carton C1 was on pallet P1 at that time, not on P2"),
+    ("moves", "moves:2: carton C1 is on no shipping notice"),
     ("notice broken", "broken:2: unexpected EOF"),
     ("notice absent", "\"absent\": no such file or folder"),
   )
   with_tool(() => {
+    write_file("again", second_notice)
+    write_file("moves", repacking)
     write_file("broken", "<invoice id='I1'>\n")
     expect run_command("--out lists {files}")
       == CommandResult { exit_code: 2, stderr: "loadmatch: {message}\n" }
     expect read_file("lists/report.txt") is none
+  })
+}
+
+test "the largest quantity is printed in full" with scenarios {
+  most = "9,223,372,036,854,775,807"
+  printed = """
+    Trailer T1: 1 pallet, 1 carton, {most} pieces
+    At the dock: 0 pallets, 0 cartons, 0 pieces
+
+    SHORTAGE: {most} pieces of NUT from MX didn't arrive, of {most} on invoice I1 line 1
+    SURPLUS: {most} pieces of BOLT from MX, beyond invoice I1 (trailer T1, carton C1)
+
+    """
+  with_tool(() => {
+    write_file("notice", notice.replace("5", "{Int.max_value()}"))
+    write_file("invoice", invoice.replace("5", "{Int.max_value()}").replace("BOLT", "NUT"))
+    expect run_command("--out lists notice invoice t1")
+      == CommandResult { exit_code: 1, stdout: printed }
   })
 }
 

@@ -32,6 +32,12 @@ test "moves go by time across time zones, and ties by record and then as written
   expect gathered([second, first]).moves.map(each => each.carton) == ["A", "B", "D", "C", "E"]
 }
 
+test "a microsecond orders two moves, and less is a tie" {
+  moves = move("C", "10:00:00.000001Z") + move("A", "10:00:00.0000002Z") + move("B", "10:00:00Z")
+  expect gathered(["<repacking id='R1'>{moves}</repacking>"]).moves.map(each => each.carton)
+    == ["A", "B", "C"]
+}
+
 test "a document can't be given twice" {
   (kind, text) = each(
     ("shipping-notice", "<shipping-notice id='X' invoice='I1'/>"),

@@ -23,6 +23,10 @@ test "Latin-1 is converted" {
   expect Xml.parse(document, 3).attributes[0].value == "PIÑA"
 }
 
+test "US-ASCII is read" {
+  expect refusal("<?xml version='1.0' encoding='us-ascii'?><a/>") == "accepted"
+}
+
 test "malformed XML is refused, with its line" {
   expect refusal("") == "1: there's no XML element"
   expect refusal("<a>\n<b></a>") == "2: element <b> closed by </a>"

@@ -27,3 +27,19 @@ printf '<invoice id="X">\n<line>\n</invoice>\n' > broken.xml
 expect_exit 2 --out none broken.xml
 [ "$(cat errors)" = 'loadmatch: broken.xml:3: element <line> closed by </invoice>' ]
 [ ! -e none ]
+
+# The folder can't be a link, and its parent has to exist.
+mkdir target
+ln -s target link
+expect_exit 3 --out link
+rmdir target
+expect_exit 3 --out absent/lists
+[ ! -e absent ]
+
+# A report that can't be printed is an error, though the lists are saved.
+if [ -c /dev/full ]; then
+  ln -sf /dev/full printed
+  expect_exit 3 --out unprinted
+  rm printed
+  diff -r "$here/expected" unprinted
+fi
