@@ -49,7 +49,6 @@ pub fn Dock.repack(edit self, moves: [Move]) {
   claim succeeds == can_follow((old @cartons).values(), moves)
 
   for done, move in moves {
-    invariant every at in 0..done { is_possible(moves[at], (old @cartons).values(), moves[..at]) }
     invariant every id, carton in old @cartons {
       @cartons.get(id) == Carton { ..carton, pallet: last_pallet(carton, moves[..done]) }
     }

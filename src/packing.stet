@@ -34,8 +34,6 @@ fn lots_in(load: Load) -> List<Lot> {
       pieces_in_lots(result, area, article)
         == if area.covers(load.place) { pieces_held(load.cartons, article) } else { 0 }
     }
-  } by {
-    cases area.covers(load.place)
   }
 
   claim every lot in result { is_in_load(lot, load) }

@@ -56,7 +56,6 @@ pub fn Paperwork.gather(take documents: List<Document>) -> Paperwork {
   proof reordered(documents, old documents, moves_on)
   proof judged_alike(documents, old documents)
   check_names(documents)
-  proof permutation_all(documents, old documents, document => document.is_named_for_trailer())
   proof trailers_differ(documents)
 
   var paperwork = Paperwork.joined(documents)
@@ -119,10 +118,9 @@ fn check_names(documents: [Document]) {
 
   var document_names = Names {}, pallet_names = Names {}
   for done, document in documents {
-    invariant has_unique_names(documents[..done])
     invariant document_names.seen.keys() == documents[..done].map(each => (each.kind, each.id))
-    invariant pallet_names.are_of(documents[..done].flat_map(pallets_on))
 
+    // A pallet that's repeated so far is repeated among all the documents.
     spec earlier = documents[..done].flat_map(pallets_on)
     prove documents[..done + 1].flat_map(pallets_on) == earlier + pallets_on(document)
     prove (earlier + pallets_on(document)).is_prefix_of(documents.flat_map(pallets_on))
@@ -131,8 +129,6 @@ fn check_names(documents: [Document]) {
       :notice(pallets) => for at, pallet in pallets {
         invariant pallet_names.are_of(earlier + pallets[..at])
         invariant (earlier + pallets[..at]).all_distinct(each => each.id)
-
-        prove documents.flat_map(pallets_on)[earlier.size + at] == pallet
 
         pallet_names.add("pallet", pallet.id, pallet.source)
       }

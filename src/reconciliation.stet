@@ -198,6 +198,12 @@ pub fn reconcile(paperwork: Paperwork) -> Reconciliation {
       == allocation.pieces_mismatched(allocated.shares, at)
   }
 
+  // Each line was flagged only as a last resort, so each article is matched as far as it can be.
+  prove every line in packing_lines {
+    is_truthful(line.heading, paperwork.lines)
+      and is_flagged_only_if_full(line.heading, packing_lines, paperwork.lines)
+  }
+
   prove every article: Article {
     pieces_allocated(packing_lines, article) == min(
       pieces_listed(packing_lines, :everywhere, article),

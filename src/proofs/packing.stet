@@ -36,8 +36,5 @@ proof fn groups_add_up(
   prove every group in groups.entry_list() {
     group.value.sum(part => if is_chosen(heading_of(part)) { part.pieces } else { 0 })
       == if is_chosen(group.key) { group.value.sum(part => part.pieces) } else { 0 }
-  } by {
-    prove every part in group.value { heading_of(part) == group.key }
-    cases is_chosen(group.key)
   }
 }

@@ -29,12 +29,10 @@ proof fn judged_alike(now: [Document], before: [Document]) {
   require is_permutation(now, before)
   claim has_unique_names(now) == has_unique_names(before)
 
-  permutation_distinct(now, before, document => (document.kind, document.id))
   reordered(now, before, pallets_on)
-  permutation_distinct(now.flat_map(pallets_on), before.flat_map(pallets_on), pallet => pallet.id)
-  permutation_has_same_items(now, before)
 }
 
+// Trailer lists with different names are for different trailers.
 proof fn trailers_differ(documents: [Document]) {
   claim if documents.all(document => document.is_named_for_trailer())
       and documents.all_distinct(document => (document.kind, document.id)) {

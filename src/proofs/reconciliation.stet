@@ -9,19 +9,6 @@ proof fn loads_are_apart(loads: [Load]) {
       pieces_loaded(loads, :only(load.place), article) == pieces_held(load.cartons, article)
     }
   }
-
-  prove every at, load in loads {
-    every article: Article {
-      pieces_loaded(loads, :only(load.place), article) == pieces_held(load.cartons, article)
-    }
-  } by {
-    sum_differs_at(
-      loads,
-      at,
-      each => if each.place == load.place { pieces_held(each.cartons, article) } else { 0 },
-      _ => 0,
-    )
-  }
 }
 
 // Unless some of an article is flagged, all that arrived is allocated. If some is, its lines are
@@ -35,20 +22,13 @@ proof fn all_is_matched(lines: [PackingLine], billed: [InvoiceLine], article: Ar
     == min(pieces_listed(lines, :everywhere, article), pieces_billed(billed, article))
 
   fills_add_up(lines, billed, billed.size, article)
-  prove pieces_allocated(lines, article)
-    == lines.sum(line => if fills(line.heading, billed, billed.size, article) {
-      line.pieces
-    } else {
-      0
-    })
-
-  prove pieces_allocated(lines, article) <= pieces_listed(lines, :everywhere, article)
   if lines.first_where(
     line => line.heading.is_of(:everywhere, article) and line.heading.outcome is not :invoiced(_)
   ) is some(flagged) {
-    prove is_flagged_only_if_full(flagged.heading, lines, billed)
-    prove pieces_allocated(lines, article) == pieces_billed(billed, article)
+    prove is_flagged_only_if_full(flagged.heading, lines, billed)  // Its invoice lines are full,
+    prove pieces_allocated(lines, article) == pieces_billed(billed, article)  // so none is short.
   } else {
+    // None is flagged, so all that arrived is allocated.
     prove pieces_allocated(lines, article) == pieces_listed(lines, :everywhere, article)
   }
 }
@@ -74,19 +54,6 @@ proof fn fills_add_up(lines: [PackingLine], billed: [InvoiceLine], count: Size, 
   if count > 0 {
     last = count - 1
     fills_add_up(lines, billed, last, article)
-    prove filled
-        == lines.sum(line => if fills(line.heading, billed, last, article) {
-          line.pieces
-        } else {
-          0
-        })
-          + (if billed[last].goods.is_of(article) {
-            pieces_marked(lines, :invoiced(last))
-          } else {
-            0
-          }) by {
-      cases billed[last].goods.is_of(article)
-    }
   }
 }
 
