@@ -27,6 +27,22 @@ test "US-ASCII is read" {
   expect refusal("<?xml version='1.0' encoding='us-ascii'?><a/>") == "accepted"
 }
 
+test "a second declaration doesn't convert the text again" {
+  declaration = "<?xml version='1.0' encoding='ISO-8859-1'?>\n"
+  expect refusal(concat([declaration, declaration, "<a id='caf", [0xe9], "'/>"]))
+    == "2: an XML declaration has to come first"
+}
+
+test "a byte-order mark overrides a declaration of Latin-1" {
+  document = "\u{feff}<?xml version='1.0' encoding='ISO-8859-1'?><a id='café'/>"
+  expect Xml.parse(document, 3).attributes[0].value == "café"
+}
+
+test "a declaration may have spaces around its equals signs" {
+  document = concat(["<?xml version = '1.0' encoding = 'ISO-8859-1'?><a id='caf", [0xe9], "'/>"])
+  expect Xml.parse(document, 3).attributes[0].value == "café"
+}
+
 test "malformed XML is refused, with its line" {
   expect refusal("") == "1: there's no XML element"
   expect refusal("<a>\n<b></a>") == "2: element <b> closed by </a>"
