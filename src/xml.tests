@@ -43,6 +43,43 @@ test "a declaration may have spaces around its equals signs" {
   expect Xml.parse(document, 3).attributes[0].value == "café"
 }
 
+// How a file was saved, and what its declaration says of that.
+table Saving    | has_mark: Bool | declared: Str {
+  utf8          | false          | "UTF-8"
+  marked_utf8   | true           | "utf-8"
+  latin1        | false          | "ISO-8859-1"
+  former_latin1 | true           | "iso-8859-1"
+  former_ascii  | true           | "US-ASCII"
+}
+
+type Latin1 = u8 where it >= 0xa0
+
+fn Saving.declaration(self, equals: Str = "=", quote: Str = "'") -> Text {
+  "<?xml version{equals}{quote}1.0{quote} encoding{equals}{quote}{@declared}{quote}?>"
+}
+
+fn Saving.bytes_of(self, text: Str) -> List<u8> {
+  if self == :latin1 { return text.char_list().map(char => u8(Int(char))) }
+  concat([if @has_mark { "\u{feff}" } else { "" }, text])
+}
+
+test "a value is read as it was written, however its file was saved" (
+  saving: Saving,
+  letters: List<Latin1>,
+) {
+  value = letters.map(letter => "{Char(letter)}").join("")
+  declaration = saving.declaration(equals: each("=", " = ", "\n=\t"), quote: each("'", "\""))
+  document = "{each("", "\n")}{declaration}<?app encoding='KOI8-R'?><a id='{value}'/>"
+  expect Xml.parse(saving.bytes_of(document), 3).attributes[0].value == value
+}
+
+test "nothing later in a file can change its encoding" {
+  saving = each(Saving.all)
+  var parts: List<Text> = [each(saving.declaration(), "<!-- c -->"), "<a>", "<b id='é'/>", "</a>"]
+  parts.insert(each(1..=4), each(Saving.all).declaration())
+  expect refusal(saving.bytes_of(parts.join(""))) == "1: an XML declaration has to come first"
+}
+
 test "malformed XML is refused, with its line" {
   expect refusal("") == "1: there's no XML element"
   expect refusal("<a>\n<b></a>") == "2: element <b> closed by </a>"
