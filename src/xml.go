@@ -7,7 +7,9 @@ import (
 	"errors"
 	"fmt"
 	"io"
+	"regexp"
 	"strings"
+	"unicode/utf8"
 )
 
 const schemaInstanceNamespace = "http://www.w3.org/2001/XMLSchema-instance"
@@ -15,8 +17,13 @@ const schemaInstanceNamespace = "http://www.w3.org/2001/XMLSchema-instance"
 // Parse reads tokens instead of calling xml.Unmarshal, which silently skips unknown elements and
 // everything after the first root.
 func Parse(document []byte, maxDepth Int) (Element, error) {
-	decoder := xml.NewDecoder(bytes.NewReader(bytes.TrimPrefix(document, []byte("\uFEFF"))))
-	decoder.CharsetReader = toUTF8
+	text, err := toUTF8(document)
+	if err != nil {
+		return Element{}, err
+	}
+	decoder := xml.NewDecoder(bytes.NewReader(text))
+	decoder.CharsetReader = func(_ string, converted io.Reader) (io.Reader, error) { return converted, nil }
+	declarationEnd := int64(len(declarationPattern.Find(text)))
 
 	var tree treeBuilder
 	for {
@@ -27,6 +34,9 @@ func Parse(document []byte, maxDepth Int) (Element, error) {
 				return Element{}, Malformed{line, "there's no XML element"}
 			}
 			return *tree.root, nil
+		}
+		if isDeclaration(token) && decoder.InputOffset() > declarationEnd {
+			err = errors.New("an XML declaration has to come first")
 		}
 		if err == nil {
 			err = tree.add(token, line, maxDepth)
@@ -96,22 +106,40 @@ func attributesOf(start xml.StartElement) ([]Attribute, error) {
 	return attributes, nil
 }
 
-var errEncoding = errors.New("the encoding has to be UTF-8, US-ASCII or ISO-8859-1")
+var (
+	declarationPattern = regexp.MustCompile(`(?i)^\s*<\?xml\s[^>]*>`)
+	encodingPattern    = regexp.MustCompile(`encoding\s*=\s*["']([^"']+)`)
+)
 
-// toUTF8 is called for a document that declares an encoding other than UTF-8.
-func toUTF8(encoding string, input io.Reader) (io.Reader, error) {
-	switch strings.ToUpper(encoding) {
-	case "US-ASCII":
-		return input, nil
-	case "ISO-8859-1":
-		latin1, err := io.ReadAll(input)
-		var text strings.Builder
-		for _, codePoint := range latin1 {
-			text.WriteRune(rune(codePoint))
-		}
-		return strings.NewReader(text.String()), err
+func isDeclaration(token xml.Token) bool {
+	instruction, ok := token.(xml.ProcInst)
+	return ok && strings.EqualFold(instruction.Target, "xml")
+}
+
+// toUTF8 converts a document once, before it's parsed. The decoder would convert it again at each
+// declaration, and would overlook an encoding that has spaces around its equals sign.
+func toUTF8(document []byte) ([]byte, error) {
+	document, hasMark := bytes.CutPrefix(document, []byte("\uFEFF"))
+	encoding := "UTF-8"
+	if match := encodingPattern.FindSubmatch(declarationPattern.Find(document)); match != nil {
+		encoding = strings.ToUpper(string(match[1]))
 	}
-	return nil, errEncoding
+
+	switch encoding {
+	case "UTF-8", "US-ASCII":
+		return document, nil
+	case "ISO-8859-1":
+		// An editor that saves a file as UTF-8 may add the mark and leave the old declaration.
+		if hasMark {
+			return document, nil
+		}
+		text := make([]byte, 0, len(document))
+		for _, codePoint := range document {
+			text = utf8.AppendRune(text, rune(codePoint))
+		}
+		return text, nil
+	}
+	return nil, Malformed{1, "the encoding has to be UTF-8, US-ASCII or ISO-8859-1"}
 }
 
 func malformed(err error, line Int) Malformed {
@@ -123,8 +151,6 @@ func malformed(err error, line Int) Malformed {
 	case errors.As(err, &syntax):
 		// The decoder's message may quote bytes that aren't text.
 		return Malformed{syntax.Line, strings.ToValidUTF8(syntax.Msg, "\uFFFD")}
-	case errors.Is(err, errEncoding):
-		return Malformed{line, errEncoding.Error()}
 	}
 	return Malformed{line, strings.ToValidUTF8(err.Error(), "\uFFFD")}
 }

@@ -75,9 +75,15 @@ test "a value is read as it was written, however its file was saved" (
 
 test "nothing later in a file can change its encoding" {
   saving = each(Saving.all)
-  var parts: List<Text> = [each(saving.declaration(), "<!-- c -->"), "<a>", "<b id='é'/>", "</a>"]
-  parts.insert(each(1..=4), each(Saving.all).declaration())
-  expect refusal(saving.bytes_of(parts.join(""))) == "1: an XML declaration has to come first"
+  start = each(saving.declaration(), "<!-- c -->")
+  at = each(1..=4)
+  var parts: List<Text> = [start, "<a>", "<b id='é'/>", "</a>"]
+  parts.insert(at, each(Saving.all).declaration())
+
+  // If a Latin-1 é comes before any declaration, that's the first thing wrong.
+  is_undeclared = saving == :latin1 and start != saving.declaration() and at > 2
+  expect refusal(saving.bytes_of(parts.join("")))
+    == if is_undeclared { "1: invalid UTF-8" } else { "1: an XML declaration has to come first" }
 }
 
 test "malformed XML is refused, with its line" {
