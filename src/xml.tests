@@ -102,6 +102,10 @@ test "what Go's decoder would let pass unseen is refused" {
   expect refusal("<!DOCTYPE a [<!ATTLIST a id CDATA '1'>]><a/>") == "1: a DOCTYPE isn't supported"
 }
 
+test "a reference to half of a UTF-16 pair is refused" {
+  expect refusal("<a>\n<b sku='A&#xD840;&#xDC0B;'/></a>") == "2: &#xD840; isn't a character"
+}
+
 test "the depth is limited" {
   expect refusal("<a><a><a/></a></a>") == "accepted"
   expect refusal("<a>".repeat(100_000)) == "1: elements are nested more than 3 deep"
