@@ -106,6 +106,25 @@ test "a reference to half of a UTF-16 pair is refused" {
   expect refusal("<a>\n<b sku='A&#xD840;&#xDC0B;'/></a>") == "2: &#xD840; isn't a character"
 }
 
+// The Char rule of XML 1.0, section 2.2.
+fn is_xml_char(code: Int) -> Bool {
+  code is 0x9 | 0xa | 0xd | 0x20..=0xd7ff | 0xe000..=0xfffd | 0x10000..=0x10ffff
+}
+
+test "a reference is read as its own character, or refused if there's none" (drawn: u16) {
+  edges = [0x1, 0xa, 0x20, 0xd800, 0xdc00, 0xe000, 0xfffd, 0x10000, 0x110000]
+  code = each(Int(drawn), each(edges) + each(-1..=1))
+  reference =
+    each("&#{code};", "&#00{code};", "&#x{code.hex(1)};", "&#x{code.hex(8).upper_ascii()};")
+  root = Xml.parse("<a id='&amp;#xD800;{reference}'><!-- &#xD800; --></a>", 3) catch _ {
+    expect not is_xml_char(code)
+    return
+  }
+
+  expect is_xml_char(code)
+  expect Char.of(u32(code)) is some(char) and root.attributes[0].value == "&#xD800;{char}"
+}
+
 test "the depth is limited" {
   expect refusal("<a><a><a/></a></a>") == "accepted"
   expect refusal("<a>".repeat(100_000)) == "1: elements are nested more than 3 deep"
