@@ -8,7 +8,9 @@ import (
 	"fmt"
 	"io"
 	"regexp"
+	"strconv"
 	"strings"
+	"unicode/utf16"
 	"unicode/utf8"
 )
 
@@ -28,12 +30,16 @@ func Parse(document []byte, maxDepth Int) (Element, error) {
 	var tree treeBuilder
 	for {
 		line, _ := decoder.InputPos()
+		start := decoder.InputOffset()
 		token, err := decoder.Token()
 		if err == io.EOF {
 			if tree.root == nil {
 				return Element{}, Malformed{line, "there's no XML element"}
 			}
 			return *tree.root, nil
+		}
+		if _, isTag := token.(xml.StartElement); isTag {
+			err = checkReferences(text[start:decoder.InputOffset()])
 		}
 		if isDeclaration(token) && decoder.InputOffset() > declarationEnd {
 			err = errors.New("an XML declaration has to come first")
@@ -104,6 +110,24 @@ func attributesOf(start xml.StartElement) ([]Attribute, error) {
 		attributes = append(attributes, Attribute{name, attribute.Value})
 	}
 	return attributes, nil
+}
+
+var referencePattern = regexp.MustCompile(`&#(x?)([[:xdigit:]]+);`)
+
+// checkReferences refuses half of a UTF-16 pair. The decoder reads every half as U+FFFD, which
+// would make different values equal.
+func checkReferences(tag []byte) error {
+	for _, match := range referencePattern.FindAllSubmatch(tag, -1) {
+		base := 10
+		if string(match[1]) == "x" {
+			base = 16
+		}
+		code, err := strconv.ParseInt(string(match[2]), base, 32)
+		if err != nil || utf16.IsSurrogate(rune(code)) {
+			return fmt.Errorf("%s isn't a character", match[0])
+		}
+	}
+	return nil
 }
 
 var (
