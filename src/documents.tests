@@ -68,6 +68,19 @@ test "nothing about an item is guessed" {
     .starts_with("2: quantity has to be a whole number from 1")
 }
 
+test "a carrier's own attribute isn't taken for the country of origin" {
+  item = "<item sku='A' quantity='1' unit='piece' xmlns:c='urn:carrier' c:origin='MX'/>"
+  expect why_refused(notice_of(item)) == "2: <item> can't have the attribute \{urn:carrier}origin"
+}
+
+const schema_instance = "http://www.w3.org/2001/XMLSchema-instance"
+
+test "an item's invoice isn't dropped as a schema hint" {
+  hint = "xmlns:xsi='{schema_instance}' xsi:invoice='I2'"
+  expect why_refused(notice_of("<item sku='A' quantity='1' unit='piece' origin='MX' {hint}/>"))
+    == "2: <item> can't have the attribute \{{schema_instance}}invoice"
+}
+
 test "a carton in the wrong place isn't skipped" {
   expect why_refused(notice_of("<carton id='C2'/>")) == "2: <carton> can't contain <carton>"
   expect why_refused("<shipping-notice id='N1' invoice='I1'><carton id='C1'/></shipping-notice>")
