@@ -128,6 +128,25 @@ test "every element refuses an unknown attribute or child, and needs each of its
   }
 }
 
+test "every element refuses another namespace's attribute, whatever its name" {
+  path = each(paths())
+  tag = path[path.size - 1]
+  names = tag.words().list()[1..].map(attribute => "{attribute.cut('=').0}")
+  name = each(names + ["invoice", "note", "xmlns"])
+  space = each("urn:other", schema_instance)
+  expect why_refused(nested(path, "{tag} x:{name}='1' xmlns:x='{space}'"))
+    == "{path.size}: <{name_in(tag)}> can't have the attribute \{{space}}{name}"
+}
+
+test "every element reads the attributes of its own namespace, and passes over schema hints" {
+  path = each(paths())
+  tag = path[path.size - 1]
+  hint = each("schemaLocation", "noNamespaceSchemaLocation", "type", "nil")
+  spaces = "xmlns:n='urn:own' xmlns:xsi='{schema_instance}'"
+  prefixed = "n:{tag.replace(" ", " n:")} {spaces} xsi:{hint}='false'"
+  expect contents_of(nested(path, prefixed)) == contents_of(nested(path, tag))
+}
+
 test "other files are refused" {
   expect why_refused("<order/>")
     == "1: <order> isn't <shipping-notice>, <invoice>, <repacking> or <trailer>"

@@ -98,6 +98,7 @@ test "malformed XML is refused, with its line" {
 test "what Go's decoder would let pass unseen is refused" {
   expect refusal("<a/>\n<a/>") == "2: there's a second root element"
   expect refusal("<a id='1' id='2'/>") == "1: <a> has the attribute id twice"
+  expect refusal("<a xmlns:x='xmlns' x:id='1'/>") == "1: a namespace can't be named xmlns"
   expect refusal("<a>\n\ncarton id='1'/></a>") == "3: there's text outside a tag"
   expect refusal("<!DOCTYPE a [<!ATTLIST a id CDATA '1'>]><a/>") == "1: a DOCTYPE isn't supported"
 }
