@@ -41,7 +41,9 @@ SPEC.md is a brief, so these were decided without the owner.
 - A quantity in pieces, and the total of all that's received, can be at most 2^63 - 1.
 - XML may be in UTF-8, US-ASCII or ISO-8859-1. A UTF-8 byte-order mark overrides a declaration of
   either of the others.
-- Namespaces and schema hints are ignored.
+- An element's namespace is ignored, and so are the schema hints xsi:schemaLocation,
+  xsi:noNamespaceSchemaLocation, xsi:type and xsi:nil. Any other attribute from a namespace that
+  isn't its element's is refused.
 - A DOCTYPE, text between tags, and an XML declaration that doesn't come first are refused.
 - Only the first reason for refusing a run is reported, with its file and line.
 - In a list's file name, the trailer's id is percent-encoded. If that's too long for a file name,

@@ -8,6 +8,7 @@ import (
 	"fmt"
 	"io"
 	"regexp"
+	"slices"
 	"strconv"
 	"strings"
 	"unicode/utf16"
@@ -15,6 +16,8 @@ import (
 )
 
 const schemaInstanceNamespace = "http://www.w3.org/2001/XMLSchema-instance"
+
+var schemaHints = []string{"schemaLocation", "noNamespaceSchemaLocation", "type", "nil"}
 
 // Parse reads tokens instead of calling xml.Unmarshal, which silently skips unknown elements and
 // everything after the first root.
@@ -100,8 +103,16 @@ func attributesOf(start xml.StartElement) ([]Attribute, error) {
 	seen := map[string]bool{}
 	for _, attribute := range start.Attr {
 		space, name := attribute.Name.Space, attribute.Name.Local
-		if space == "xmlns" || name == "xmlns" || space == schemaInstanceNamespace {
+		switch {
+		case space == "xmlns" && attribute.Value == "xmlns":
+			// The decoder would report that namespace's attributes as declarations.
+			return nil, errors.New("a namespace can't be named xmlns")
+		case space == "xmlns", space == "" && name == "xmlns":
 			continue
+		case space == schemaInstanceNamespace && slices.Contains(schemaHints, name):
+			continue
+		case space != "" && space != start.Name.Space:
+			return nil, fmt.Errorf("<%s> can't have the attribute {%s}%s", start.Name.Local, space, name)
 		}
 		if seen[name] {
 			return nil, fmt.Errorf("<%s> has the attribute %s twice", start.Name.Local, name)

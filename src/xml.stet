@@ -13,6 +13,7 @@ pub data Malformed { line: Int, message: Text }
 
 pub port Xml {
   // Returns the root of a document that keeps all of its values in attributes. Text between tags is
-  // refused, and so are elements that nest deeper than `max_depth`.
+  // refused, and so are attributes from another namespace than their element's, and elements that
+  // nest deeper than `max_depth`.
   parse(document: [u8], max_depth: Int) readonly -> Element fails Malformed
 }
