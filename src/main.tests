@@ -94,6 +94,15 @@ test "the largest quantity is printed in full" with scenarios {
   })
 }
 
+test "one huge SKU can't widen every row of a list" with scenarios {
+  with_tool(() => {
+    write_file("notice", notice.replace("BOLT", "B".repeat(20_000)))
+    ran = run_command("--out lists notice invoice t1")
+    expect ran.exit_code == 2
+    expect ran.stderr == "loadmatch: notice:3: sku is longer than 256 bytes\n"
+  })
+}
+
 test "the folder and a file are required" with scenarios {
   with_tool(() => {
     expect run_command("notice").exit_code == 2
