@@ -147,6 +147,16 @@ test "every element reads the attributes of its own namespace, and passes over s
   expect contents_of(nested(path, prefixed)) == contents_of(nested(path, tag))
 }
 
+test "no attribute of any element can be longer than 256 bytes" {
+  path = each(paths())
+  tag = path[path.size - 1]
+  for attribute in tag.words().list()[1..] {
+    name = attribute.cut('=').0
+    expect why_refused(nested(path, tag.replace(attribute, "{name}='{"1".repeat(257)}'")))
+      == "{path.size}: {name} is longer than 256 bytes"
+  }
+}
+
 test "other files are refused" {
   expect why_refused("<order/>")
     == "1: <order> isn't <shipping-notice>, <invoice>, <repacking> or <trailer>"

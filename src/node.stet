@@ -45,6 +45,8 @@ pub fn Node.has(self, name: Str) -> Bool {
 
 // Returns an attribute that has to be there, without the spaces around it.
 pub fn Node.text(self, name: Str) -> Text {
+  claim if succeeds { 1 <= result.size <= 256 }
+
   attribute = @element.attributes.first_where(each => each.name == name)
     else fail @refusal("<{@name()}> needs the attribute {name}")
   value = unicode.trim(attribute.value)

@@ -25,6 +25,13 @@ test "a text is trimmed, and has to be one visible line" {
     == "a.xml:1: id has a control character"
 }
 
+test "a text may have 256 bytes, not counting the spaces around it" {
+  longest = each("x".repeat(256), "ñ".repeat(128))
+  expect outcome("<a id=' {longest} '/>", node => node.text("id")) == longest
+  expect outcome("<a id='{longest}x'/>", node => node.text("id"))
+    == "a.xml:1: id is longer than 256 bytes"
+}
+
 test "a number has to be whole and in range" {
   expect outcome("<a n='1'/>", node => "{node.number("n", least: 1)}") == "1"
   bad = each("0", "-3", "1.5", "1,000", "9223372036854775808")
