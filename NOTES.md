@@ -12,6 +12,8 @@ SPEC.md is a brief, so these were decided without the owner.
   allocated to its invoice line, and shown as being at the dock.
 - **Should contradictory records stop the run?** They do, as when a move takes a carton from a
   pallet that it wasn't on. A packing list that's built on a guess is worse at a border than none.
+- **How long can an id or a SKU be?** Any attribute may have 256 bytes of UTF-8. Without a limit, one
+  long value in a partner's file could swell the lists until memory or the disk ran out.
 
 ## Rules that must always hold
 1. Every received carton ends up on exactly one trailer, or remains at the dock.

@@ -5,6 +5,9 @@ import ./freight { Country }
 import ./refusal { Refusal, Source }
 import ./xml { Element }
 
+// One value can be repeated on every row of a list, or set the width of them all.
+const max_value_bytes = 256
+
 pub type Node { file: Str, element: read Element }
 
 pub fn Node.new(file: Str, element: Element) -> Node { Node { file, element } }
@@ -51,6 +54,9 @@ pub fn Node.text(self, name: Str) -> Text {
     else fail @refusal("<{@name()}> needs the attribute {name}")
   value = unicode.trim(attribute.value)
   if value.is_empty() { fail @refusal("{name} is blank") }
+  if value.size > max_value_bytes {
+    fail @refusal("{name} is longer than {max_value_bytes} bytes")
+  }
 
   // A line break would let one document forge a line of a packing list.
   for char in value.chars {
