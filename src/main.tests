@@ -103,6 +103,16 @@ test "one huge SKU can't widen every row of a list" with scenarios {
   })
 }
 
+test "a trailer's id that's too long for a file's name is blamed on its list" with scenarios {
+  with_tool(() => {
+    write_file("long", "<trailer id='{"車".repeat(28)}'/>")
+    expect run_command("--out lists notice invoice t1 long") == CommandResult {
+      exit_code: 2,
+      stderr: "loadmatch: long:1: id is too long for the name of the trailer's file\n",
+    }
+  })
+}
+
 test "the folder and a file are required" with scenarios {
   with_tool(() => {
     expect run_command("notice").exit_code == 2
