@@ -113,6 +113,26 @@ test "a trailer's id that's too long for a file's name is blamed on its list" wi
   })
 }
 
+test "any trailer's id gets its list, or is refused at its line" with scenarios {
+  letter = each("T", "/", ".", "%", "\\", "ñ", "車", "🚚")
+  id = letter.repeat(each(4, 81, 82, 84, 243, 244, 256) / letter.size)
+  name = "trailer-{id.percent_encode()}.txt"
+  with_tool(() => {
+    write_file("t3", "<trailer id='{id}'/>")
+    ran = run_command("--out lists t3")
+    if name.size <= 255 {
+      expect ran.exit_code == 0
+      expect read_file("lists/{name}") is some(list)
+        and list.starts_with("PACKING LIST FOR TRAILER {id}\n")
+    } else {
+      expect ran == CommandResult {
+        exit_code: 2,
+        stderr: "loadmatch: t3:1: id is too long for the name of the trailer's file\n",
+      }
+    }
+  })
+}
+
 test "the folder and a file are required" with scenarios {
   with_tool(() => {
     expect run_command("notice").exit_code == 2
