@@ -48,6 +48,6 @@ SPEC.md is a brief, so these were decided without the owner.
   isn't its element's is refused.
 - A DOCTYPE, text between tags, and an XML declaration that doesn't come first are refused.
 - Only the first reason for refusing a run is reported, with its file and line.
-- In a list's file name, the trailer's id is percent-encoded. If that's too long for a file name,
-  nothing is saved.
+- In a list's file name, the trailer's id is percent-encoded. If the name would then have more than
+  255 bytes, the trailer list is refused.
 - The output folder is put in place whole, so it can't be `.` or a link. Its parent has to exist.

@@ -10,6 +10,9 @@ import ./xml { Xml }
 // The formats go four deep. The slack lets a misplaced element be refused by its name.
 const max_depth = 16
 
+// A list is saved as trailer-ID.txt, with the id percent-encoded, and a name can have 255 bytes.
+const max_encoded_trailer_id = 255 - "trailer-.txt".size
+
 pub data Document { kind: Text, id: Text, source: Source, contents: Contents }
 
 // Whether a trailer list goes by its trailer's id, so that two for one trailer have the same name.
@@ -120,5 +123,10 @@ fn read_trailer(trailer: Node) -> Trailer {
     pallet.text("id")
   })
 
-  Trailer { id: trailer.text("id"), pallets, source: trailer.source() }
+  id = trailer.text("id")
+  if id.percent_encode().size > max_encoded_trailer_id {
+    fail trailer.refusal("id is too long for the name of the trailer's file")
+  }
+
+  Trailer { id, pallets, source: trailer.source() }
 }
