@@ -41,6 +41,9 @@ fn main() -> u8 {
   claim file_trees.save_tree_with.calls.size <= 1
   claim before file_trees.save_tree_with(_, _, _) { reconciliation.reconcile returned _ }
 
+  // A file that can't be read, or paperwork that's refused, gives exit code 2.
+  claim if read_paperwork failed or reconciliation.reconcile failed { result == 2 }
+
   // For accepted paperwork, the exit code is 3 unless the folder is saved, and otherwise says
   // whether anything is flagged.
   claim not reconciliation.reconcile returned _

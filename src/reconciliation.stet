@@ -103,6 +103,11 @@ pub fn reconcile(paperwork: Paperwork) -> Reconciliation {
     }
   }
 
+  // A line's parts make up all of it, so what's claimed of them covers every piece.
+  claim if succeeds {
+    every line in result.packing_lines { line.pieces == line.parts.sum(part => part.pieces) }
+  }
+
   // **Goods with different origins are never combined on one line,** whether of a packing list or
   // of an invoice.
   claim if succeeds {
