@@ -9,9 +9,17 @@ SPEC.md is a brief, so these were decided without the owner.
 - **Does repacking ever open a carton?** It's taken to mean moving whole cartons between pallets.
   Every carton is on a pallet, and trailer lists name pallets.
 - **Is a carton that stays at the dock a shortage?** It's taken not to be, since it did arrive. It's
-  allocated to its invoice line, and shown as being at the dock.
+  allocated to its invoice line, and shown as being at the dock. So a forgotten trailer list, or a
+  mistyped `to` in a move, can leave goods behind with "Nothing is flagged" and exit code 0. The
+  alternative is to flag whatever stays at the dock.
 - **Should contradictory records stop the run?** They do, as when a move takes a carton from a
   pallet that it wasn't on. A packing list that's built on a guess is worse at a border than none.
+- **May two records move one carton at the same time?** Such moves go by their records' ids as text,
+  so SHIFT-10 comes before SHIFT-9, and sound moves can be refused. The alternative is to accept any
+  order in which each move starts where the last one ended.
+- **Are ids that look alike the same?** They're taken not to be, if they differ in case, in how an
+  accent is encoded, or by an invisible character such as a zero-width space. An id of only such
+  characters prints as a blank. The alternatives are to normalize ids, or to allow only ASCII.
 - **How long can an id or a SKU be?** Any attribute may have 256 bytes of UTF-8. Without a limit, one
   long value in a partner's file could swell the lists until memory or the disk ran out.
 
@@ -42,12 +50,16 @@ SPEC.md is a brief, so these were decided without the owner.
 - An origin is any two letters, in either case. It isn't checked against a list of countries.
 - A quantity in pieces, and the total of all that's received, can be at most 2^63 - 1.
 - XML may be in UTF-8, US-ASCII or ISO-8859-1. A UTF-8 byte-order mark overrides a declaration of
-  either of the others.
+  either of the others. A file is read as UTF-8 if its declaration is too damaged to name an encoding.
 - An element's namespace is ignored, and so are the schema hints xsi:schemaLocation,
   xsi:noNamespaceSchemaLocation, xsi:type and xsi:nil. Any other attribute from a namespace that
   isn't its element's is refused.
 - A DOCTYPE, text between tags, and an XML declaration that doesn't come first are refused.
-- Only the first reason for refusing a run is reported, with its file and line.
+- Only the first reason for refusing a run is reported, with its file and line. For a pallet that's
+  listed twice, that's the line where the trailer list starts.
 - In a list's file name, the trailer's id is percent-encoded. If the name would then have more than
   255 bytes, the trailer list is refused.
-- The output folder is put in place whole, so it can't be `.` or a link. Its parent has to exist.
+- The output folder is put in place whole, so it can't be `.` or a link. Its parent has to exist. An
+  empty folder has to be the user's own, and is replaced: it loses its group and any ACL, and the
+  umask applies to its permissions. To share lists, name a new folder inside a shared one.
+- A run that's killed may leave .partial-tree-of-FOLDER beside the folder. The next save removes it.
