@@ -57,6 +57,95 @@ test "a flag gives exit code 1, and the lists are still written" with scenarios 
   })
 }
 
+fn bolts(carton: Str, pieces: Int) -> Text {
+  item = "<item sku='BOLT' quantity='{pieces}' unit='piece' origin='MX'/>"
+  "<carton id='{carton}'>{item}</carton>"
+}
+
+fn pallet(id: Str, cartons: Str = "") -> Text { "<pallet id='{id}'>{cartons}</pallet>" }
+
+fn move(carton: Str, from: Str, to: Str, time: Str = "14:00:00Z") -> Text {
+  "<move at='2027-01-07T{time}' carton='{carton}' from='{from}' to='{to}'/>"
+}
+
+// Replaces the files notice and invoice. The invoice is for so many bolts.
+fn write_freight(pallets: [Text], invoiced: Int) {
+  write_file(
+    "notice",
+    "<shipping-notice id='ASN-1' invoice='INV-1'>{pallets.join("")}</shipping-notice>",
+  )
+  line = "<line number='1' sku='BOLT' quantity='{invoiced}' unit='piece' origin='MX'/>"
+  write_file("invoice", "<invoice id='INV-1'>{line}</invoice>")
+}
+
+// The file is named for the record, and its first move is on line 2.
+fn write_record(id: Str, moves: [Text]) {
+  write_file(id, "<repacking id='{id}'>\n{moves.join("\n")}\n</repacking>")
+}
+
+fn write_trailer(pallets: [Text]) {
+  write_file("t1", "<trailer id='T1'>{pallets.map(id => pallet(id)).join("")}</trailer>")
+}
+
+test "freight whose trailer list was forgotten is flagged" with scenarios {
+  printed = """
+    At the dock: 1 pallet, 1 carton, 10 pieces
+
+    LEFT AT THE DOCK: pallet P1 is on no trailer list, and holds 1 carton, 10 pieces
+
+    """
+  with_tool(() => {
+    write_freight([pallet("P1", bolts("C1", 10))], invoiced: 10)
+    expect run_command("--out lists notice invoice")
+      == CommandResult { exit_code: 1, stdout: printed }
+  })
+}
+
+test "a carton that's moved to a mistyped pallet is flagged" with scenarios {
+  printed = """
+    Trailer T1: 1 pallet, 1 carton, 10 pieces
+    At the dock: 1 pallet, 1 carton, 5 pieces
+
+    LEFT AT THE DOCK: pallet P09 is on no trailer list, and holds 1 carton, 5 pieces
+
+    """
+  with_tool(() => {
+    write_freight([pallet("P1", bolts("C1", 10) + bolts("C2", 5))], invoiced: 15)
+    write_record("SHIFT-1", [move("C1", "P1", "P9"), move("C2", "P1", "P09")])
+    write_trailer(["P9"])
+    expect run_command("--out lists notice invoice SHIFT-1 t1")
+      == CommandResult { exit_code: 1, stdout: printed }
+  })
+}
+
+test "pallets at the dock are flagged last and by id, whatever their cartons hold" with scenarios {
+  pallets = [
+    pallet("P1", bolts("C1", 10)),
+    pallet("P2", bolts("C2", 1000) + bolts("C3", 200)),
+    pallet("P3"),
+    pallet("P10", "<carton id='C4'/>"),
+    pallet("HOLD", bolts("C5", 1).replace("BOLT", "NUT")),
+  ]
+  printed = """
+    Trailer T1: 1 pallet, 1 carton, 10 pieces
+    At the dock: 3 pallets, 4 cartons, 1,201 pieces
+
+    SHORTAGE: 5 pieces of BOLT from MX didn't arrive, of 1,215 on invoice INV-1 line 1
+    SURPLUS: 1 piece of NUT from MX, beyond invoice INV-1 (the dock, carton C5)
+    EMPTY PALLET: trailer T1 lists pallet P7, which holds no cartons
+    LEFT AT THE DOCK: pallet HOLD is on no trailer list, and holds 1 carton, 1 piece
+    LEFT AT THE DOCK: pallet P10 is on no trailer list, and holds 1 carton, 0 pieces
+    LEFT AT THE DOCK: pallet P2 is on no trailer list, and holds 2 cartons, 1,200 pieces
+
+    """
+  with_tool(() => {
+    write_freight(pallets, invoiced: 1215)
+    write_trailer(["P1", "P7"])
+    expect run_command("--out lists notice invoice t1")
+      == CommandResult { exit_code: 1, stdout: printed }
+  })
+}
+
 test "input that can't be used gives exit code 2, and no lists" with scenarios {
   (files, message) = each(
     ("notice t1 t2", "t2:1: pallet P1 is already listed for trailer T1"),
