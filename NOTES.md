@@ -32,6 +32,7 @@ SPEC.md is a brief, so these were decided without the owner.
    invoiced is filled or flagged.
 5. Nothing is flagged that could have been matched.
 6. A run leaves a whole set of packing lists or none, and never mixes its lists with another run's.
+7. "Nothing is flagged." and exit code 0 mean that every received carton is on a trailer.
 
 ## Other rules
 - Goods are allocated trailer by trailer, in the order of the trailers' ids, and then at the dock.

@@ -53,6 +53,11 @@ fn main() -> u8 {
     result == 3 or result == if report.is_all_clear(reconciled) { 0 } else { 1 }
   }
 
+  // **Exit code 0 means that every received carton is on a trailer.**
+  claim every reconciliation.reconcile(received) returned reconciled {
+    result != 0 or reconciled.has_shipped(received.cartons)
+  }
+
   options = cli.read<Options>("loadmatch") catch e { return cli.report(e) }
   reconciled = reconciliation.reconcile(read_paperwork(options.files)) catch e {
     return match e {

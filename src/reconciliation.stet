@@ -227,6 +227,16 @@ pub fn reconcile(paperwork: Paperwork) -> Reconciliation {
   }
 }
 
+// Whether each of these cartons is on a trailer, with all of its goods.
+pub spec fn Reconciliation.has_shipped(self, cartons: [Carton]) -> Bool {
+  every carton in cartons {
+    any load in @loads {
+      load.place is :trailer(_)
+        and any loaded in load.cartons { loaded.id == carton.id and loaded.items == carton.items }
+    }
+  }
+}
+
 pub spec fn is_consistent(paperwork: Paperwork) -> Bool {
   paperwork.cartons.all_distinct(carton => carton.id)
     and dock.can_follow(paperwork.cartons, paperwork.moves)
