@@ -8,10 +8,6 @@ SPEC.md is a brief, so these were decided without the owner.
   could lose a carton.
 - **Does repacking ever open a carton?** It's taken to mean moving whole cartons between pallets.
   Every carton is on a pallet, and trailer lists name pallets.
-- **Is a carton that stays at the dock a shortage?** It's taken not to be, since it did arrive. It's
-  allocated to its invoice line, and shown as being at the dock. So a forgotten trailer list, or a
-  mistyped `to` in a move, can leave goods behind with "Nothing is flagged" and exit code 0. The
-  alternative is to flag whatever stays at the dock.
 - **Should contradictory records stop the run?** They do, as when a move takes a carton from a
   pallet that it wasn't on. A packing list that's built on a guess is worse at a border than none.
 - **May two records move one carton at the same time?** Such moves go by their records' ids as text,

@@ -140,3 +140,19 @@ pub fn empty_pallets(cartons: [Carton], trailers: [Trailer]) -> List<EmptyPallet
     empty.map(pallet => EmptyPallet { trailer: trailer.id, pallet })
   })
 }
+
+pub data LoadedPallet { id: Text, cartons: List<Carton> }
+
+pub fn by_pallet(cartons: [Carton]) -> List<LoadedPallet> {
+  // Each pallet that holds a carton comes once, in the order of the ids, with just its own cartons.
+  claim every carton in cartons { result.any(pallet => pallet.id == carton.pallet) }
+  claim every at in 1..result.size { result[at - 1].id < result[at].id }
+  claim every pallet in result {
+    pallet.cartons.size > 0
+      and pallet.cartons == cartons.filter(carton => carton.pallet == pallet.id)
+  }
+
+  var groups = cartons.group_by(carton => carton.pallet).entry_list()
+  groups.sort_by(group => group.key[..])
+  groups.map(group => LoadedPallet { id: group.key, cartons: group.value })
+}

@@ -225,6 +225,16 @@ fn Model.flags(self, world: World) -> List<Text> {
     }
   }
 
+  for pallet in Pallet.all {
+    ids = @cartons.filter(carton => carton.pallet == pallet).map(carton => carton.id)
+    if world.destinations[Int(pallet)] != :dock or ids.is_empty() { continue }
+    pieces = @pieces.count(piece => ids.has(piece.carton))
+    flags.push(
+      "LEFT AT THE DOCK: pallet {pallet} is on no trailer list, and holds "
+        + "{counted(ids.size, "carton")}, {counted(pieces, "piece")}"
+    )
+  }
+
   flags
 }
 

@@ -35,9 +35,12 @@ fn title(place: Place) -> Text {
 
 pub fn totals(load: Load) -> Text {
   pallets = Set.of(load.cartons.map(carton => carton.pallet)).size.with_noun("pallet")
-  cartons = load.cartons.size.with_noun("carton")
-  pieces = load.cartons.sum(carton => carton.items.sum(goods => goods.pieces))
-  "{pallets}, {cartons}, {pieces.with_noun("piece")}"
+  "{pallets}, {contents(load.cartons)}"
+}
+
+pub fn contents(cartons: [Carton]) -> Text {
+  pieces = cartons.sum(carton => carton.items.sum(goods => goods.pieces))
+  "{cartons.size.with_noun("carton")}, {pieces.with_noun("piece")}"
 }
 
 fn goods_table(lines: [PackingLine], invoice_lines: [InvoiceLine]) -> Text {

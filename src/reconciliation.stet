@@ -64,6 +64,11 @@ pub fn reconcile(paperwork: Paperwork) -> Reconciliation {
     }
   }
 
+  // If nothing remains at the dock, every carton is on a trailer.
+  claim if succeeds and result.loads[paperwork.trailers.size].cartons.is_empty() {
+    result.has_shipped(paperwork.cartons)
+  }
+
   // The packing lines have as many pieces as the shipping notices, of each article and in all.
   claim if succeeds {
     every article: Article {

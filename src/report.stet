@@ -1,4 +1,5 @@
 // Sums up a run: what's on each trailer, and all that needs someone's attention.
+import ./loading
 import ./packing { PackingLine }
 import ./packing_list
 import ./reconciliation { Reconciliation }
@@ -17,7 +18,10 @@ pub fn Report.of(reconciled: Reconciliation) -> Report {
     })
   }
 
-  flags = shortages(reconciled) + flagged_goods(reconciled) + empty_pallets(reconciled)
+  flags = shortages(reconciled)
+    + flagged_goods(reconciled)
+    + empty_pallets(reconciled)
+    + pallets_left(reconciled)
   text.add(if flags.is_empty() { "\nNothing is flagged.\n" } else { "\n{flags.join("\n")}\n" })
   Report { text, has_flags: not flags.is_empty() }
 }
@@ -26,6 +30,7 @@ pub spec fn is_all_clear(reconciled: Reconciliation) -> Bool {
   reconciled.shortages.all(missing => missing == 0)
     and reconciled.packing_lines.all(line => line.heading.outcome is :invoiced(_))
     and reconciled.empty_pallets.is_empty()
+    and reconciled.loads.all(load => load.place != :dock or load.cartons.is_empty())
 }
 
 fn shortages(reconciled: Reconciliation) -> List<Text> {
@@ -78,6 +83,22 @@ fn empty_pallets(reconciled: Reconciliation) -> List<Text> {
   reconciled.empty_pallets.map(empty => {
     "EMPTY PALLET: trailer {empty.trailer} lists pallet {empty.pallet}, which holds no cartons"
   })
+}
+
+fn pallets_left(reconciled: Reconciliation) -> List<Text> {
+  claim result.is_empty()
+    == reconciled.loads.all(load => load.place != :dock or load.cartons.is_empty())
+
+  var flags = List<Text>()
+  for load in reconciled.loads {
+    if load.place != :dock { continue }
+    for pallet in loading.by_pallet(load.cartons) {
+      holds = packing_list.contents(pallet.cartons)
+      flags.push("LEFT AT THE DOCK: pallet {pallet.id} is on no trailer list, and holds {holds}")
+    }
+  }
+
+  flags
 }
 
 fn amount(pieces: Int, sku: Str, origin: Str) -> Text {

@@ -21,16 +21,16 @@ fn flags_on(cartons: [Carton]) -> List<Text> {
   report.text.lines()[3..].map(line => "{line}")
 }
 
-test "goods that match aren't flagged, wherever they are" {
+test "goods that match aren't flagged, but a pallet that stays at the dock is" {
   text = """
     Trailer T1: 1 pallet, 1 carton, 9 pieces
     At the dock: 1 pallet, 1 carton, 1 piece
 
-    Nothing is flagged.
+    LEFT AT THE DOCK: pallet P2 is on no trailer list, and holds 1 carton, 1 piece
 
     """
   expect report_on([carton("C1", "P1", [bolts(9)]), carton("C2", "P2", [bolts(1)])])
-    == Report { text, has_flags: false }
+    == Report { text, has_flags: true }
 }
 
 test "a shortage names its invoice line" {
@@ -53,5 +53,6 @@ test "a mismatch names both origins, and an empty pallet its trailer" {
   expect flags_on([carton("C1", "P2", [bolts(10, "CN")])]) == [
     "ORIGIN MISMATCH: 10 pieces of BOLT from CN, where invoice I1 line 1 declares MX (the dock, carton C1)",
     "EMPTY PALLET: trailer T1 lists pallet P1, which holds no cartons",
+    "LEFT AT THE DOCK: pallet P2 is on no trailer list, and holds 1 carton, 10 pieces",
   ]
 }

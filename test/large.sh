@@ -53,4 +53,5 @@ expect 'different cartons' "$(awk '/^OUT/ { print $2 }' all | sort -u | wc -l)" 
 expect 'cartons at the dock' "$(grep -c '^OUT' lists/dock.txt)" $((cartons / 5))
 expect 'pieces' "$(awk '/^I / { total += $5 } END { printf "%d", total }' all)" $((cartons * 10))
 expect 'mismatches' "$(grep -c '^ORIGIN MISMATCH' printed)" $((cartons / 10))
+expect 'pallets left' "$(grep -c '^LEFT AT THE DOCK' printed)" 200
 expect 'other flags' "$(grep -cE '^(SHORTAGE|SURPLUS|EMPTY)' printed)" 0
