@@ -146,6 +146,69 @@ test "pallets at the dock are flagged last and by id, whatever their cartons hol
   })
 }
 
+const all_on_trailer = """
+  Trailer T1: 1 pallet, 1 carton, 10 pieces
+  At the dock: 0 pallets, 0 cartons, 0 pieces
+
+  Nothing is flagged.
+
+  """
+
+test "two records can move one carton at the same time, in different zones" with scenarios {
+  with_tool(() => {
+    write_freight([pallet("P1", bolts("C1", 10))], invoiced: 10)
+    write_record("SHIFT-9", [move("C1", "P1", "STAGE")])
+    write_record("SHIFT-10", [move("C1", "STAGE", "P9", "08:00:00-06:00")])
+    write_trailer(["P9"])
+    expect run_command("--out lists notice invoice SHIFT-9 SHIFT-10 t1")
+      == CommandResult { stdout: all_on_trailer }
+  })
+}
+
+test "a carton can go out and back, and then leave, all at the same time" with scenarios {
+  moves = [move("C1", "P1", "P9"), move("C1", "SCALE", "P1"), move("C1", "P1", "SCALE")]
+  with_tool(() => {
+    write_freight([pallet("P1", bolts("C1", 10))], invoiced: 10)
+    write_record("SHIFT-1", moves)
+    write_trailer(["P9"])
+    expect run_command("--out lists notice invoice SHIFT-1 t1")
+      == CommandResult { stdout: all_on_trailer }
+  })
+}
+
+test "moves that fit no order are refused, at one of that carton's moves" with scenarios {
+  (moves, message) = each<(List<Text>, Str)>(
+    // The carton never reaches this round trip.
+    (
+      [move("C1", "P1", "P9"), move("C1", "P2", "P3"), move("C1", "P3", "P2")],
+      "3: carton C1 was on pallet P9 at that time, not on P2",
+    ),
+    // C1's moves are sound, but C2's is scanned twice.
+    (
+      [
+        move("C1", "STAGE", "P9"),
+        move("C1", "P1", "STAGE"),
+        move("C2", "P1", "P9"),
+        move("C2", "P1", "P9"),
+      ],
+      "5: carton C2 was on pallet P9 at that time, not on P1",
+    ),
+    // These would be sound if they had the same time.
+    (
+      [move("C1", "P1", "STAGE", "14:00:01Z"), move("C1", "STAGE", "P9")],
+      "3: carton C1 was on pallet P1 at that time, not on STAGE",
+    ),
+  )
+  with_tool(() => {
+    write_freight([pallet("P1", bolts("C1", 10) + bolts("C2", 5))], invoiced: 15)
+    write_record("SHIFT-1", moves)
+    write_trailer(["P9"])
+    expect run_command("--out lists notice invoice SHIFT-1 t1")
+      == CommandResult { exit_code: 2, stderr: "loadmatch: SHIFT-1:{message}\n" }
+    expect read_file("lists/report.txt") is none
+  })
+}
+
 test "input that can't be used gives exit code 2, and no lists" with scenarios {
   (files, message) = each(
     ("notice t1 t2", "t2:1: pallet P1 is already listed for trailer T1"),
