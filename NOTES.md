@@ -29,6 +29,8 @@ SPEC.md is a brief, so these were decided without the owner.
 5. Nothing is flagged that could have been matched.
 6. A run leaves a whole set of packing lists or none, and never mixes its lists with another run's.
 7. "Nothing is flagged." and exit code 0 mean that every received carton is on a trailer.
+8. Whether a run is accepted, and where each carton ends up, never depends on what the repacking
+   records are called, so long as their ids differ, or on the order in which the moves are written.
 
 ## Other rules
 - Goods are allocated trailer by trailer, in the order of the trailers' ids, and then at the dock.

@@ -68,6 +68,23 @@ spec fn is_possible(move: Move, cartons: [Carton], earlier: [Move]) -> Bool {
   }
 }
 
+// Whether, if the moves can be followed in any order that keeps to their times, they can also be
+// followed as they stand, and each carton ends up on the same pallet.
+pub spec fn stands_for_every_order(cartons: [Carton], moves: [Move]) -> Bool {
+  every order: List<Move> {
+    if is_permutation(order, moves) and is_in_time_order(order) and can_follow(cartons, order) {
+      can_follow(cartons, moves)
+        and every carton in cartons { last_pallet(carton, moves) == last_pallet(carton, order) }
+    }
+  }
+}
+
+pub spec fn is_in_time_order(moves: [Move]) -> Bool {
+  every at, move in moves {
+    every earlier in 0..at { moves[earlier].at <= move.at }
+  }
+}
+
 // The pallet that the carton's last move put it on, or else the one that it came on.
 pub spec fn last_pallet(carton: Carton, moves: [Move]) -> Text {
   last = moves.last() else return carton.pallet

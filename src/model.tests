@@ -34,24 +34,46 @@ data Placed {
 // How the day ends.
 data Model { cartons: List<Placed>, pieces: List<Piece>, unfilled: List<Slot> }
 
-data Contradiction { message: Text }
+// The refusal may have any one of these messages.
+data Contradiction { messages: List<Text> }
 
 // Returns the pallet that each carton ends on.
 fn follow_moves(world: World, moves: [Move]) -> List<Pallet> {
   var pallets = world.cartons.map(carton => carton.pallet)
-  for at in worlds.order_of(moves.map(move => move.step)) {
-    move = moves[at]
-    pallet = pallets.get(move.carton)
-      else fail Contradiction { message: "carton {move.carton} is on no shipping notice" }
-    if pallet != move.from {
-      message = "carton {move.carton} was on pallet {pallet} at that time, not on {move.from}"
-      fail Contradiction { message }
-    }
-
-    pallets[move.carton] = move.step.to
+  by_time = worlds.order_of(moves.map(move => move.step)).map(at => moves[at])
+  for (minute, id) in Set.of(by_time.map(move => (move.step.minute, move.carton))) {
+    tied = moves.filter(move => move.step.minute == minute and move.carton == id)
+    start = pallets.get(id)
+      else fail Contradiction { messages: ["carton {id} is on no shipping notice"] }
+    pallets[id] = end_of_any_order(start, tied)
+      else fail Contradiction { messages: objections(start, tied) }
   }
 
   pallets
+}
+
+// Tries each move that could come first, though not two that go to the same pallet.
+fn end_of_any_order(start: Pallet, moves: [Move]) -> Pallet? {
+  if moves.is_empty() { return start }
+  for to in Pallet.all {
+    first = moves.find_where(move => move.from == start and move.step.to == to) else continue
+    if end_of_any_order(to, moves[..first] + moves[first + 1..]) is some(end) { return end }
+  }
+
+  none
+}
+
+// Any of the moves may be blamed, for not starting where the carton was or another one put it.
+fn objections(start: Pallet, moves: [Move]) -> List<Text> {
+  var messages = List<Text>()
+  for at, move in moves {
+    for was in [start] + (moves[..at] + moves[at + 1..]).map(other => other.step.to) {
+      if was == move.from { continue }
+      messages.push("carton {move.carton} was on pallet {was} at that time, not on {move.from}")
+    }
+  }
+
+  messages
 }
 
 // Returns the cartons in the order that their goods are allocated.
@@ -302,9 +324,34 @@ test "a slip in a move is refused just when the model can't follow it" (
 ) {
   var moves = world.moves()
   if not moves.is_empty() { slip.apply(edit moves, Int(pick) % moves.size) }
+  expect_as_modeled(world, moves)
+}
+
+test "it makes no difference which record has a move, or where" (
+  day: World,
+  slip: Slip?,
+  seed: u64,
+) {
+  // Two cartons make all the moves at two times, so that most of the moves are tied.
+  var world = copy day, rng = random.new(seed)
+  for edit step in world.steps {
+    (step.carton, step.minute) = (step.carton % 2, step.minute % 2)
+  }
+
+  var moves = world.moves()
+  if slip is some(made) and not moves.is_empty() { made.apply(edit moves, rng.below(moves.size)) }
+  rng.shuffle(edit moves)
+  for edit move in moves {
+    move.step.record = if rng.below(2) == 0 { :r1 } else { :r2 }
+  }
+
+  expect_as_modeled(world, moves)
+}
+
+fn expect_as_modeled(world: World, moves: [Move]) {
   texts = world.documents(moves)
   printed = expected(world, moves) catch contradiction {
-    expect why_refused(texts) == contradiction.message
+    expect why_refused(texts) is some(message) and contradiction.messages.has(message)
     return
   }
 

@@ -49,6 +49,11 @@ pub fn Paperwork.gather(take documents: List<Document>) -> Paperwork {
     every at in 1..result.moves.size { result.moves[at - 1].at <= result.moves[at].at }
   }
 
+  // **No other order of the moves that have the same time would give another answer.**
+  claim if succeeds and result.cartons.all_distinct(carton => carton.id) {
+    dock.stands_for_every_order(result.cartons, result.moves)
+  }
+
   documents.sort_by(document => document.id[..])
   proof reordered(documents, old documents, cartons_on)
   proof reordered(documents, old documents, lines_on)
