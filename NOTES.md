@@ -10,9 +10,6 @@ SPEC.md is a brief, so these were decided without the owner.
   Every carton is on a pallet, and trailer lists name pallets.
 - **Should contradictory records stop the run?** They do, as when a move takes a carton from a
   pallet that it wasn't on. A packing list that's built on a guess is worse at a border than none.
-- **May two records move one carton at the same time?** Such moves go by their records' ids as text,
-  so SHIFT-10 comes before SHIFT-9, and sound moves can be refused. The alternative is to accept any
-  order in which each move starts where the last one ended.
 - **Are ids that look alike the same?** They're taken not to be, if they differ in case, in how an
   accent is encoded, or by an invisible character such as a zero-width space. An id of only such
   characters prints as a blank. The alternatives are to normalize ids, or to allow only ASCII.
@@ -36,9 +33,13 @@ SPEC.md is a brief, so these were decided without the owner.
 - Goods are allocated trailer by trailer, in the order of the trailers' ids, and then at the dock.
   Within each, they go by notice id and then as written. So a surplus or a mismatch falls on the last
   goods. An invoice's lines are filled as written.
-- Times are read to the microsecond. Moves with the same time go by the id of their record, and then
-  as written.
-- A move is refused if its carton is on no notice, or wasn't on the `from` pallet at that time.
+- Times are read to the microsecond. Any further digits are ignored, so they can't order two moves.
+- A move is refused if its carton is on no notice, or wasn't on the `from` pallet at that time. If
+  one carton's moves at an instant fit no order, the refusal names one of them, which may not be the
+  one that's mistaken. If that's so of several cartons, it's about the one with the first move by
+  time, then by record id, and then as written.
+- A move that's scanned twice is refused, unless both scans fit an order. They do if another move
+  takes the carton back in between, or if the move is from a pallet to that same pallet.
 - These are refused if they appear twice: a document's id within its kind, a carton or a pallet among
   all the notices, a pallet among all the trailer lists, a line's number within its invoice, and a
   pack's SKU and unit within its document.

@@ -4,6 +4,7 @@ import ./documents { Document, InvoiceLine, Pallet }
 import ./freight { Carton, pieces_in }
 import ./loading { Trailer }
 import ./refusal { Refusal, Source }
+import ./ties
 
 part proofs/paperwork
 
@@ -65,6 +66,7 @@ pub fn Paperwork.gather(take documents: List<Document>) -> Paperwork {
 
   var paperwork = Paperwork.joined(documents)
   paperwork.moves.sort_by(move => move.at)
+  paperwork.moves = ties.untangled(paperwork.cartons, paperwork.moves)
   check_total(paperwork.cartons)
   paperwork
 }

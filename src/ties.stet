@@ -1,0 +1,147 @@
+// Finds an order for the moves that a carton made at one instant. Nothing is refused here. If no
+// order can be followed, Dock.repack comes to a move that doesn't fit.
+import ./dock { Move, can_follow, is_in_time_order, last_pallet }
+import ./freight { Carton }
+
+part proofs/ties
+
+// A carton's moves at one instant are put together, in the place of the first of them.
+pub fn untangled(cartons: [Carton], moves: [Move]) -> List<Move> {
+  proved require is_in_time_order(moves)
+  claim never panics
+  claim terminates
+  claim is_permutation(result, moves) and is_in_time_order(result)
+  claim if cartons.all_distinct(carton => carton.id) {
+    dock.stands_for_every_order(cartons, result)
+  }
+
+  var pallets = Map.of(cartons, carton => (carton.id, carton.pallet))
+  var waiting = moves.group_by(tie_of), ordered = List<Move>()
+  spec is_sound = has_sound_order(cartons, moves)
+  for done, move in moves {
+    invariant every tie, group in waiting { group == moves.filter(each => tie_of(each) == tie) }
+    invariant every each in moves[..done] { not waiting.has(tie_of(each)) }
+    invariant every each: Move {
+      ordered.count_of(each) == if waiting.has(tie_of(each)) { 0 } else { moves.count_of(each) }
+    }
+
+    invariant is_in_time_order(ordered)
+    invariant every each in ordered { done > 0 and each.at <= moves[done - 1].at }
+    invariant if is_sound { can_follow(cartons, ordered) }
+    invariant if is_sound {
+      every carton in cartons { pallets.get(carton.id) == last_pallet(carton, ordered) }
+    }
+
+    prove if waiting.has(tie_of(move)) {
+      every each: Move {
+        if each.carton == move.carton {
+          ordered.count_of(each) == if each.at < move.at { moves.count_of(each) } else { 0 }
+        }
+      }
+    }
+
+    var tied = waiting.swap_remove(tie_of(move)) else continue
+    spec written = tied
+    prove if is_sound {
+      any carton in cartons {
+        carton.id == move.carton and can_chain(last_pallet(carton, ordered), tied)
+      }
+    } by {
+      next_tie_fits(cartons, moves, ordered, move)
+    }
+
+    if edit pallets.get(move.carton) is some(pallet) {
+      tied = chained(pallet, tied)
+      if tied.last() is some(last) { pallet = last.to }
+    }
+
+    prove is_permutation(tied, written)
+    prove every each in tied { each.carton == move.carton and each.at == move.at }
+    prove every each: Move {
+      tied.count_of(each) == if tie_of(each) == tie_of(move) { moves.count_of(each) } else { 0 }
+    }
+
+    proof chain_follows(cartons, ordered, tied, move.carton)
+    ordered.append(tied)
+  }
+
+  prove is_permutation(ordered, moves)
+  proof one_order_stands_for_all(cartons, moves, ordered)
+  ordered
+}
+
+fn tie_of(move: Move) -> (Moment, Text) { (move.at, move.carton) }
+
+// This is Hierholzer's algorithm. It follows unused moves until it's stuck, which can only be at
+// the end of the chain. Then it backs up, settling the chain from its end, and takes each round
+// trip that it had passed by.
+fn chained(start: Str, moves: [Move]) -> List<Move> {
+  claim terminates
+  claim is_permutation(result, moves)
+  claim if can_chain(start, moves) { is_chain(start, result) }
+
+  var exits = moves.group_by(move => move.from)
+  var trail = List<Move>(), settled = List<Move>()
+  loop {
+    decreases 2 * exits.values().sum(unused => unused.size) + trail.size
+    invariant every pallet, unused in exits { unused.all(move => move.from == pallet) }
+    invariant every move: Move {
+      trail.count_of(move) + settled.count_of(move) + exits_from(exits, move.from).count_of(move)
+        == moves.count_of(move)
+    }
+
+    invariant is_chain(start, trail)
+    invariant every move in settled { exits_from(exits, move.to).is_empty() }
+    invariant every end: Text {
+      if can_end_on(start, moves, end) { is_chain_back(end, settled) }
+    }
+
+    here = trail.last()?.to else start
+    if edit exits.get(here) is some(unused) and unused.pop() is some(next) {
+      trail.push(next)
+    } else {
+      prove exits_from(exits, here).is_empty()
+      prove every end: Text {
+        if can_end_on(start, moves, end) { here == start_of(end, settled) }
+      } by {
+        stuck_where_settled_starts(start, moves, end, trail, settled)
+      }
+
+      settled.push(trail.pop() else break)
+    }
+  }
+
+  prove if can_chain(start, moves) {
+    is_permutation(settled, moves) and is_chain(start, settled.reversed())
+  } by {
+    all_is_settled(start, moves, settled, exits)
+  }
+
+  prove every pallet, unreached in exits {
+    if can_chain(start, moves) { unreached.is_empty() }
+  } by {
+    prove if unreached.size > 0 {
+      exits_from(exits, unreached[0].from).count_of(unreached[0]) > 0
+    }
+
+    prove if unreached.size > 0 { moves.has(unreached[0]) and unreached[0].from == pallet }
+  }
+
+  settled.reverse()
+  spec chain = settled
+
+  // Any moves that are left start from pallets that the carton can't reach.
+  for _, unreached in exits {
+    invariant every move: Move {
+      settled.count_of(move)
+          + (if _rest.has(move.from) { exits_from(exits, move.from).count_of(move) } else { 0 })
+        == moves.count_of(move)
+    }
+
+    invariant if can_chain(start, moves) { settled == chain }
+
+    settled.extend(unreached)
+  }
+
+  settled
+}
