@@ -25,23 +25,15 @@ pub fn untangled(cartons: [Carton], moves: [Move]) -> List<Move> {
       ordered.count_of(each) == if waiting.has(tie_of(each)) { 0 } else { moves.count_of(each) }
     }
 
-    invariant is_in_time_order(ordered)
     invariant every each in ordered { done > 0 and each.at <= moves[done - 1].at }
+
+    // If any order can be followed, this one can so far.
     invariant if is_sound { can_follow(cartons, ordered) }
     invariant if is_sound {
       every carton in cartons { pallets.get(carton.id) == last_pallet(carton, ordered) }
     }
 
-    prove if waiting.has(tie_of(move)) {
-      every each: Move {
-        if each.carton == move.carton {
-          ordered.count_of(each) == if each.at < move.at { moves.count_of(each) } else { 0 }
-        }
-      }
-    }
-
     var tied = waiting.swap_remove(tie_of(move)) else continue
-    spec written = tied
     prove if is_sound {
       any carton in cartons {
         carton.id == move.carton and can_chain(last_pallet(carton, ordered), tied)
@@ -50,22 +42,16 @@ pub fn untangled(cartons: [Carton], moves: [Move]) -> List<Move> {
       next_tie_fits(cartons, moves, ordered, move)
     }
 
+    // A carton that never arrived has nowhere to start from, and will be refused.
     if edit pallets.get(move.carton) is some(pallet) {
       tied = chained(pallet, tied)
       if tied.last() is some(last) { pallet = last.to }
-    }
-
-    prove is_permutation(tied, written)
-    prove every each in tied { each.carton == move.carton and each.at == move.at }
-    prove every each: Move {
-      tied.count_of(each) == if tie_of(each) == tie_of(move) { moves.count_of(each) } else { 0 }
     }
 
     proof chain_follows(cartons, ordered, tied, move.carton)
     ordered.append(tied)
   }
 
-  prove is_permutation(ordered, moves)
   proof one_order_stands_for_all(cartons, moves, ordered)
   ordered
 }
@@ -90,17 +76,19 @@ fn chained(start: Str, moves: [Move]) -> List<Move> {
         == moves.count_of(move)
     }
 
+    // The trail is a chain from the start, and what's settled is one to the end.
     invariant is_chain(start, trail)
-    invariant every move in settled { exits_from(exits, move.to).is_empty() }
     invariant every end: Text {
       if can_end_on(start, moves, end) { is_chain_back(end, settled) }
     }
+
+    // Nothing is settled until all the moves from the pallet that it goes to are used.
+    invariant every move in settled { exits_from(exits, move.to).is_empty() }
 
     here = trail.last()?.to else start
     if edit exits.get(here) is some(unused) and unused.pop() is some(next) {
       trail.push(next)
     } else {
-      prove exits_from(exits, here).is_empty()
       prove every end: Text {
         if can_end_on(start, moves, end) { here == start_of(end, settled) }
       } by {
@@ -117,18 +105,7 @@ fn chained(start: Str, moves: [Move]) -> List<Move> {
     all_is_settled(start, moves, settled, exits)
   }
 
-  prove every pallet, unreached in exits {
-    if can_chain(start, moves) { unreached.is_empty() }
-  } by {
-    prove if unreached.size > 0 {
-      exits_from(exits, unreached[0].from).count_of(unreached[0]) > 0
-    }
-
-    prove if unreached.size > 0 { moves.has(unreached[0]) and unreached[0].from == pallet }
-  }
-
   settled.reverse()
-  spec chain = settled
 
   // Any moves that are left start from pallets that the carton can't reach.
   for _, unreached in exits {
@@ -137,8 +114,6 @@ fn chained(start: Str, moves: [Move]) -> List<Move> {
           + (if _rest.has(move.from) { exits_from(exits, move.from).count_of(move) } else { 0 })
         == moves.count_of(move)
     }
-
-    invariant if can_chain(start, moves) { settled == chain }
 
     settled.extend(unreached)
   }

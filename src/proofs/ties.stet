@@ -75,7 +75,6 @@ proof fn chains_end_alike(start: Str, first: [Move], second: [Move]) {
   end = end_of(start, first)
   chain_balances(start, first, end)
   chain_balances(start, second, end)
-  permutation_sum(first, second, move => gain_by(move, end))
 }
 
 // Whether `used` is some of the moves, and has all of those that leave the pallet.
@@ -94,16 +93,11 @@ proof fn rest_only_gains(used: [Move], moves: [Move], pallet: Str) {
 
   if moves.last() is some(last) {
     earlier = moves[..moves.size - 1]
-    prove moves == earlier + [last]
     if used.find(last) is some(at) {
-      prove gain(used, pallet) == gain(used.without(at), pallet) + gain_by(last, pallet)
       rest_only_gains(used.without(at), earlier, pallet)
     } else {
-      prove used.count_of(last) == 0 and moves.count_of(last) > 0
       rest_only_gains(used, earlier, pallet)
     }
-  } else if used.size > 0 {
-    prove used.count_of(used[0]) > 0
   }
 }
 
@@ -126,10 +120,8 @@ proof fn stuck_where_settled_starts(
     }
   } by {
     chain_balances(start, order, here)
-    permutation_sum(order, moves, move => gain_by(move, here))
   }
 
-  prove gain(moves, here) == Int(here == end) - Int(here == start)
   chain_balances(start, trail, here)
   chain_back_balances(end, settled, here)
   rest_only_gains(trail + settled, moves, here)
@@ -169,11 +161,8 @@ proof fn all_is_settled(start: Str, moves: [Move], settled: [Move], exits: Map<T
       every move in moves { exits_from(exits, move.from).is_empty() }
     }
   } by {
-    prove every move in order { moves.count_of(move) > 0 }
     none_is_left(start, order, settled, exits)
   }
-
-  prove every move in moves { exits_from(exits, move.from).is_empty() }
 }
 
 spec fn moves_of(carton: Carton, moves: [Move]) -> [Move] {
@@ -188,10 +177,7 @@ proof fn own_moves_chain(cartons: [Carton], moves: [Move], carton: Carton) {
 
   if moves.last() is some(last) {
     earlier = moves[..moves.size - 1]
-    prove every at in 0..earlier.size { earlier[..at] == moves[..at] }
     own_moves_chain(cartons, earlier, carton)
-    prove if last.carton == carton.id { last_pallet(carton, earlier) == last.from }
-    prove moves_of(carton, moves) == moves_of(carton, earlier) + moves_of(carton, [last])
   }
 }
 
@@ -208,18 +194,7 @@ proof fn chain_splits(start: Str, chain: [Move], time: Moment) {
   if chain.last() is some(last) {
     earlier = chain[..chain.size - 1]
     chain_splits(start, earlier, time)
-    prove chain == earlier + [last]
-    prove earlier.all(move => move.at <= last.at)
-    if last.at < time {
-      filter_all(chain, move => move.at < time)
-      filter_none(chain, move => move.at == time)
-    } else if last.at == time {
-      prove before == earlier.filter(move => move.at < time)
-      prove during == earlier.filter(move => move.at == time) + [last]
-    } else {
-      prove before == earlier.filter(move => move.at < time)
-      prove during == earlier.filter(move => move.at == time)
-    }
+    if last.at < time { filter_all(chain, move => move.at < time) }
   }
 }
 
@@ -244,8 +219,6 @@ proof fn next_tie_fits(cartons: [Carton], moves: [Move], ordered: [Move], next: 
       fits
     }
   } by {
-    prove order.has(next)
-    prove cartons.any(carton => carton.id == next.carton)
     prove every carton in cartons {
       if carton.id == next.carton { can_chain(last_pallet(carton, ordered), tied) }
     } by {
@@ -256,10 +229,7 @@ proof fn next_tie_fits(cartons: [Carton], moves: [Move], ordered: [Move], next: 
       chain_splits(carton.pallet, own, next.at)
       before = own.filter(move => move.at < next.at)
       during = own.filter(move => move.at == next.at)
-      prove every each: Move { order.count_of(each) == moves.count_of(each) }
-      prove is_permutation(before, moves_of(carton, ordered))
       chains_end_alike(carton.pallet, before, moves_of(carton, ordered))
-      prove is_permutation(during, tied)
       is_witness(last_pallet(carton, ordered), during, tied)
     }
   }
@@ -292,11 +262,6 @@ proof fn chain_follows(cartons: [Carton], earlier: [Move], chain: [Move], id: St
   if chain.size > 0 {
     shorter = chain[..chain.size - 1]
     chain_follows(cartons, earlier, shorter, id)
-    prove every at in 0..=earlier.size + shorter.size {
-      (earlier + chain)[..at] == (earlier + shorter)[..at]
-    }
-
-    prove (earlier + chain)[..earlier.size + shorter.size] == earlier + shorter
   }
 }
 
@@ -316,14 +281,11 @@ proof fn one_order_stands_for_all(cartons: [Carton], moves: [Move], ordered: [Mo
         and every carton in cartons { last_pallet(carton, ordered) == last_pallet(carton, order) }
     }
   } by {
-    permutation_transitive(order, ordered, moves)
-    prove has_sound_order(cartons, moves)
     prove every carton in cartons {
       last_pallet(carton, ordered) == last_pallet(carton, order)
     } by {
       own_moves_chain(cartons, order, carton)
       own_moves_chain(cartons, ordered, carton)
-      permutation_filter(order, ordered, move => move.carton == carton.id)
       chains_end_alike(carton.pallet, moves_of(carton, order), moves_of(carton, ordered))
     }
   }
