@@ -1,20 +1,7 @@
 # Notes
 
 ## Open questions
-SPEC.md is a brief, so these were decided without the owner.
-
-- **Which XML do the partners send?** SPEC.md names no schema, so the program has its own four
-  formats, which README.md gives. An unknown element or attribute is refused, since skipping one
-  could lose a carton.
-- **Does repacking ever open a carton?** It's taken to mean moving whole cartons between pallets.
-  Every carton is on a pallet, and trailer lists name pallets.
-- **Should contradictory records stop the run?** They do, as when a move takes a carton from a
-  pallet that it wasn't on. A packing list that's built on a guess is worse at a border than none.
-- **Are ids that look alike the same?** They're taken not to be, if they differ in case, in how an
-  accent is encoded, or by an invisible character such as a zero-width space. An id of only such
-  characters prints as a blank. The alternatives are to normalize ids, or to allow only ASCII.
-- **How long can an id or a SKU be?** Any attribute may have 256 bytes of UTF-8. Without a limit, one
-  long value in a partner's file could swell the lists until memory or the disk ran out.
+None.
 
 ## Rules that must always hold
 1. Every received carton ends up on exactly one trailer, or remains at the dock.
@@ -30,6 +17,11 @@ SPEC.md is a brief, so these were decided without the owner.
    records are called, so long as their ids differ, or on the order in which the moves are written.
 
 ## Other rules
+- The documents are in the four XML formats that README.md gives. An unknown element or attribute is
+  refused, since skipping one could lose a carton.
+- A move takes a whole carton from one pallet to another, and never opens it.
+- Contradictory records stop the run. A packing list that's built on a guess is worse at a border
+  than none.
 - Goods are allocated trailer by trailer, in the order of the trailers' ids, and then at the dock.
   Within each, they go by notice id and then as written. So a surplus or a mismatch falls on the last
   goods. An invoice's lines are filled as written.
@@ -46,7 +38,10 @@ SPEC.md is a brief, so these were decided without the owner.
 - Goods whose invoice wasn't given are a surplus. An invoice with no goods is all shortages.
 - A carton may be empty, and is still listed. An invoice line may be for 0, but an item may not.
 - Ids, SKUs and units are compared and sorted as exact text, without the spaces around them. They
-  can't be blank or have control characters.
+  can't be blank or have control characters. Those that only look alike are different, as when they
+  differ in case, in how an accent is encoded, or by a zero-width space. An id of only invisible
+  characters prints as a blank.
+- A value may have 256 bytes of UTF-8, so that one long value can't swell the lists without limit.
 - An origin is any two letters, in either case. It isn't checked against a list of countries.
 - A quantity in pieces, and the total of all that's received, can be at most 2^63 - 1.
 - XML may be in UTF-8, US-ASCII or ISO-8859-1. A UTF-8 byte-order mark overrides a declaration of
