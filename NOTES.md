@@ -4,17 +4,19 @@
 None.
 
 ## Rules that must always hold
-1. Every received carton ends up on exactly one trailer, or remains at the dock.
-2. Repacking never changes the number of pieces.
+1. Every carton, received or new, ends up on exactly one trailer, or remains at the dock.
+2. Repacking never changes the number of pieces of any article. Each carton ends with what it began
+   with, plus what was put in, less what was taken out.
 3. Goods with different declared countries of origin are never combined on one line, whether of an
    invoice or of a packing list.
 4. No piece is lost or counted twice. Each one received is allocated or flagged, and each one
    invoiced is filled or flagged.
 5. Nothing is flagged that could have been matched.
 6. A run leaves a whole set of packing lists or none, and never mixes its lists with another run's.
-7. "Nothing is flagged." and exit code 0 mean that every received carton is on a trailer.
-8. Whether a run is accepted, and where each carton ends up, never depends on what the repacking
-   records are called, so long as their ids differ, or on the order in which the moves are written.
+7. "Nothing is flagged." and exit code 0 mean that every carton and every received piece is on a
+   trailer.
+8. Neither a run's acceptance nor any list depends on what the repacking records are called, so long
+   as their ids differ, or on the order in which their moves, transfers and new cartons are written.
 
 ## Other rules
 - The documents are in the four XML formats that README.md gives. An unknown element or attribute is
@@ -23,15 +25,26 @@ None.
 - Contradictory records stop the run. A packing list that's built on a guess is worse at a border
   than none.
 - Goods are allocated trailer by trailer, in the order of the trailers' ids, and then at the dock.
-  Within each, they go by notice id and then as written. So a surplus or a mismatch falls on the last
-  goods. An invoice's lines are filled as written.
-- Times are read to the microsecond. Any further digits are ignored, so they can't order two moves.
-- A move is refused if its carton is on no notice, or wasn't on the `from` pallet at that time. If
-  one carton's moves at an instant fit no order, the refusal names one of them, which may not be the
-  one that's mistaken. If that's so of several cartons, it's about the one with the first move by
-  time, then by record id, and then as written.
+  Within each, received cartons go by notice id and then as written, and new ones follow by id. So a
+  surplus or a mismatch falls on the last goods. An invoice's lines are filled as written.
+- Times are read to the microsecond. Any further digits are ignored, so they can't order two moves
+  or transfers.
+- A move or a transfer is refused if it names a carton that's neither received nor new. The message
+  says that it's on no shipping notice.
+- A move is refused if its carton wasn't on the `from` pallet at that time. If one carton's moves at
+  an instant fit no order, the refusal names one of them, which may not be the one that's mistaken.
+  If that's so of several cartons, it's about the one with the first move by time, then by record id,
+  and then as written.
 - A move that's scanned twice is refused, unless both scans fit an order. They do if another move
   takes the carton back in between, or if the move is from a pallet to that same pallet.
+- A transfer that's scanned twice counts twice, since nothing tells it from two real ones.
+- A transfer without an invoice goes by the invoices under which its carton has at least one piece
+  left. Pieces that arrive at the same instant don't count, so passing those on takes an `invoice`.
+- Transfers that cancel out still name their cartons, whose rows are then merged and sorted. They
+  give no "Repacked" line.
+- If a carton would go below 0, the refusal gives all that it lacks of that article at that instant,
+  at the first transfer that takes any, by record id and then as written.
+- A new carton with a received carton's id is refused at the `<new-carton>`.
 - These are refused if they appear twice: a document's id within its kind, a carton or a pallet among
   all the notices, a pallet among all the trailer lists, a line's number within its invoice, and a
   pack's SKU and unit within its document.
@@ -43,7 +56,8 @@ None.
   characters prints as a blank.
 - A value may have 256 bytes of UTF-8, so that one long value can't swell the lists without limit.
 - An origin is any two letters, in either case. It isn't checked against a list of countries.
-- A quantity in pieces, and the total of all that's received, can be at most 2^63 - 1.
+- A quantity in pieces, and the total of all that's received, can be at most 2^63 - 1. The transfers
+  at an instant may add up to more.
 - XML may be in UTF-8, US-ASCII or ISO-8859-1. A UTF-8 byte-order mark overrides a declaration of
   either of the others. A file is read as UTF-8 if its declaration is too damaged to name an encoding.
 - An element's namespace is ignored, and so are the schema hints xsi:schemaLocation,
