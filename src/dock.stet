@@ -1,4 +1,4 @@
-// The cartons that were received, and the pallet that each is on now.
+// The cartons, received and new, and the pallet that each is on now.
 import ./freight { Article, Carton, pieces_held, pieces_in }
 import ./refusal { Refusal, Source }
 
@@ -46,7 +46,9 @@ pub fn Dock.repack(edit self, moves: [Move]) {
     }
   }
 
-  claim succeeds == can_follow((old @cartons).values(), moves)
+  claim succeeds
+    == (can_follow((old @cartons).values(), moves)
+      and none_is_early((old @cartons).values(), moves))
 
   for done, move in moves {
     invariant every id, carton in old @cartons {
@@ -57,7 +59,14 @@ pub fn Dock.repack(edit self, moves: [Move]) {
   }
 }
 
-// Whether each move takes a carton that arrived, from the pallet that it was then on.
+// Whether no move takes a new carton before it was started.
+pub spec fn none_is_early(cartons: [Carton], moves: [Move]) -> Bool {
+  every move in moves {
+    every carton in cartons { carton.id != move.carton or carton.exists_at(move.at) }
+  }
+}
+
+// Whether each move takes one of the cartons, from the pallet that it was then on.
 pub spec fn can_follow(cartons: [Carton], moves: [Move]) -> Bool {
   every at, move in moves { is_possible(move, cartons, moves[..at]) }
 }
@@ -92,13 +101,17 @@ pub spec fn last_pallet(carton: Carton, moves: [Move]) -> Text {
 }
 
 fn Dock.apply(edit self, move: Move) {
-  claim succeeds == ((old @cartons).get(move.carton) is some(carton) and carton.pallet == move.from)
+  claim succeeds
+    == ((old @cartons).get(move.carton) is some(carton)
+      and carton.exists_at(move.at)
+      and carton.pallet == move.from)
 
   edit carton = @cartons.get(move.carton) else fail Refusal {
     source: move.source,
     message: "carton {move.carton} is on no shipping notice",
   }
 
+  carton.check_exists(move.at, move.source)
   if carton.pallet != move.from {
     message = "carton {carton.id} was on pallet {carton.pallet} at that time, not on {move.from}"
     fail Refusal { source: move.source, message }

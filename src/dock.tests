@@ -1,4 +1,4 @@
-import ./samples { bolts, carton, on_line }
+import ./samples { bolts, carton, minute, new_carton, on_line }
 
 fn move(carton_id: Str, from: Str, to: Str) -> Move {
   Move { at: Moment.epoch(), carton: carton_id, from, to, source: on_line(7) }
@@ -36,4 +36,15 @@ test "a move has to name a carton that arrived, and the pallet that it's on" {
     message: "carton C1 was on pallet P2 at that time, not on P1",
     ..,
   }
+}
+
+test "a new carton can be moved from the instant that it's started, and no earlier" {
+  var dock = Dock.receive([new_carton("X1", "P1", minute(5))])
+  expect dock.repack([Move { ..move("X1", "P1", "P2"), at: minute(5) - 1us }]) fails Refusal {
+    source: on_line(7),
+    message: "carton X1 wasn't started until later, at test.xml:1",
+  }
+
+  dock.repack([Move { ..move("X1", "P1", "P2"), at: minute(5) }])
+  expect dock.carton_list() == [new_carton("X1", "P2", minute(5))]
 }

@@ -23,11 +23,12 @@ pub spec fn Document.is_named_for_trailer(self) -> Bool {
 pub type Contents =
   | notice(List<Pallet>)
   | invoice(List<InvoiceLine>)
-  | repacking(List<Move>)
+  | repacking(Repacking)
   | trailer(Trailer)
 
 pub data Pallet { id: Text, cartons: List<Carton>, source: Source }
 pub data InvoiceLine { number: Text, goods: Goods, source: Source }
+pub data Repacking { new_cartons: List<Carton> = [], moves: List<Move> = [] }
 
 pub fn read(file: Str, bytes: [u8]) -> Document {
   claim if succeeds { result.is_named_for_trailer() }
@@ -80,7 +81,7 @@ fn read_carton(carton: Node, pallet: Str, header: NoticeHeader) -> Carton {
     read_goods(item, invoice, header.sizes, least: 1)
   })
 
-  Carton { id, notice: header.id, pallet, items, source: carton.source() }
+  Carton { id, provenance: :received(header.id), pallet, items, source: carton.source() }
 }
 
 fn read_invoice(invoice: Node) -> List<InvoiceLine> {
@@ -102,18 +103,34 @@ fn read_goods(node: Node, invoice: Str, sizes: PackSizes, least: Size) -> Goods 
   Goods { invoice, sku, origin: node.country("origin"), pieces }
 }
 
-fn read_repacking(repacking: Node) -> List<Move> {
-  repacking.allow(["id"], children: ["move"])
-  repacking.children("move").map(move => {
-    move.allow(["at", "carton", "from", "to"])
-    Move {
-      at: move.moment("at"),
-      carton: move.text("carton"),
-      from: move.text("from"),
-      to: move.text("to"),
-      source: move.source(),
-    }
-  })
+fn read_repacking(repacking: Node) -> Repacking {
+  repacking.allow(["id"], children: ["new-carton", "move"])
+  Repacking {
+    new_cartons: repacking.children("new-carton").map(read_new_carton),
+    moves: repacking.children("move").map(read_move),
+  }
+}
+
+fn read_new_carton(carton: Node) -> Carton {
+  carton.allow(["at", "id", "pallet"])
+  Carton {
+    id: carton.text("id"),
+    provenance: :new(carton.moment("at")),
+    pallet: carton.text("pallet"),
+    items: [],
+    source: carton.source(),
+  }
+}
+
+fn read_move(move: Node) -> Move {
+  move.allow(["at", "carton", "from", "to"])
+  Move {
+    at: move.moment("at"),
+    carton: move.text("carton"),
+    from: move.text("from"),
+    to: move.text("to"),
+    source: move.source(),
+  }
 }
 
 fn read_trailer(trailer: Node) -> Trailer {

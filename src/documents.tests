@@ -1,4 +1,4 @@
-import ./samples { bolts, on_line }
+import ./samples { bolts, minute, new_carton, on_line }
 
 fn contents_of(text: Str) -> Contents { read("test.xml", text).contents }
 
@@ -26,9 +26,10 @@ test "a shipping notice nests items in cartons and pallets" {
     </shipping-notice>
     """
   items: List<Goods> = [bolts(100), Goods { ..bolts(3, "CN"), invoice: "I2" }]
+  provenance = freight.Provenance.received("N1")
   cartons: List<Carton> = [
-    Carton { id: "C1", notice: "N1", pallet: "P1", items, source: on_line(4) },
-    Carton { id: "C2", notice: "N1", pallet: "P1", items: [], source: on_line(8) },
+    Carton { id: "C1", provenance, pallet: "P1", items, source: on_line(4) },
+    Carton { id: "C2", provenance, pallet: "P1", items: [], source: on_line(8) },
   ]
   expect contents_of(notice) == :notice([Pallet { id: "P1", cartons, source: on_line(3) }])
 }
@@ -49,9 +50,15 @@ test "an invoice has its own pack sizes, and may have a line for nothing" {
 
 test "a repacking record has moves" {
   move = "<move at='1970-01-01T00:00:00Z' carton='C1' from='P1' to='P2'/>"
-  expect contents_of("<repacking id='R1'>{move}</repacking>") == :repacking([
-    Move { at: Moment.epoch(), carton: "C1", from: "P1", to: "P2", source: on_line(1) },
-  ])
+  expect contents_of("<repacking id='R1'>{move}</repacking>") == :repacking(Repacking {
+    moves: [Move { at: Moment.epoch(), carton: "C1", from: "P1", to: "P2", source: on_line(1) }],
+  })
+}
+
+test "a repacking record can start an empty carton" {
+  started = "<new-carton at='1970-01-01T00:05:00Z' id='X1' pallet='HOLD'/>"
+  expect contents_of("<repacking id='R1'>{started}</repacking>")
+    == :repacking(Repacking { new_cartons: [new_carton("X1", "HOLD", minute(5))] })
 }
 
 test "a trailer lists pallets" {
@@ -100,6 +107,7 @@ fn paths() -> List<List<Text>> {
     ["invoice id='I1'", "line number='1' {goods}"],
     ["invoice id='I1'", pack],
     ["repacking id='R1'", "move at='2027-01-07T08:00:00Z' carton='C1' from='P1' to='P2'"],
+    ["repacking id='R1'", "new-carton at='2027-01-07T08:00:00Z' id='X1' pallet='P1'"],
     ["trailer id='T1'", "pallet id='P1'"],
   ]
   deepest.flat_map(path => List.filled_by(path.size, depth => copy path[..depth + 1]))

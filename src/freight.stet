@@ -1,5 +1,5 @@
 // The things that pass through the dock. Every quantity here is in single pieces.
-import ./refusal { Source }
+import ./refusal { Refusal, Source }
 
 pub type Pieces = Int where it >= 0
 
@@ -9,7 +9,29 @@ pub type Country = Text where it.size == 2 and it.bytes.all(letter => letter is 
 // So many pieces of one article, as a shipping notice or an invoice declares them.
 pub data Goods { invoice: Text, sku: Text, origin: Country, pieces: Pieces }
 
-pub data Carton { id: Text, notice: Text, pallet: Text, items: List<Goods>, source: Source }
+// A carton either arrives on a shipping notice, or is started empty at the dock.
+pub type Provenance = received(notice: Text) | new(at: Moment)
+
+pub data Carton {
+  id: Text,
+  provenance: Provenance,
+  pallet: Text,
+  items: List<Goods>,
+  source: Source,
+}
+
+pub spec fn Carton.exists_at(self, time: Moment) -> Bool {
+  if @provenance is :new(started) { started <= time } else { true }
+}
+
+// Refuses the element at `source`, if it uses a new carton too early.
+pub fn Carton.check_exists(self, time: Moment, source: Source) {
+  claim succeeds == @exists_at(time)
+
+  if @provenance is :new(started) and time < started {
+    fail Refusal { source, message: "carton {@id} wasn't started until later, at {@source}" }
+  }
+}
 
 pub spec fn pieces_in(cartons: [Carton]) -> Int {
   cartons.sum(carton => carton.items.sum(goods => goods.pieces))

@@ -68,6 +68,10 @@ fn move(carton: Str, from: Str, to: Str, time: Str = "14:00:00Z") -> Text {
   "<move at='2027-01-07T{time}' carton='{carton}' from='{from}' to='{to}'/>"
 }
 
+fn new_carton(id: Str, on_pallet: Str, time: Str = "14:00:00Z") -> Text {
+  "<new-carton at='2027-01-07T{time}' id='{id}' pallet='{on_pallet}'/>"
+}
+
 // Replaces the files notice and invoice. The invoice is for so many bolts.
 fn write_freight(pallets: [Text], invoiced: Int) {
   write_file(
@@ -78,9 +82,9 @@ fn write_freight(pallets: [Text], invoiced: Int) {
   write_file("invoice", "<invoice id='INV-1'>{line}</invoice>")
 }
 
-// The file is named for the record, and its first move is on line 2.
-fn write_record(id: Str, moves: [Text]) {
-  write_file(id, "<repacking id='{id}'>\n{moves.join("\n")}\n</repacking>")
+// The file is named for the record, and its first element is on line 2.
+fn write_record(id: Str, elements: [Text]) {
+  write_file(id, "<repacking id='{id}'>\n{elements.join("\n")}\n</repacking>")
 }
 
 fn write_trailer(pallets: [Text]) {
@@ -204,6 +208,37 @@ test "moves that fit no order are refused, at one of that carton's moves" with s
     write_record("SHIFT-1", moves)
     write_trailer(["P9"])
     expect run_command("--out lists notice invoice SHIFT-1 t1")
+      == CommandResult { exit_code: 2, stderr: "loadmatch: SHIFT-1:{message}\n" }
+    expect read_file("lists/report.txt") is none
+  })
+}
+
+test "a new carton is counted, listed and flagged like any other" with scenarios {
+  printed = """
+    Trailer T1: 1 pallet, 1 carton, 5 pieces
+    At the dock: 1 pallet, 1 carton, 0 pieces
+
+    LEFT AT THE DOCK: pallet HOLD is on no trailer list, and holds 1 carton, 0 pieces
+
+    """
+  with_tool(() => {
+    write_record("SHIFT-1", [move("X1", "P1", "HOLD"), new_carton("X1", "P1")])
+    expect run_command("--out lists notice invoice SHIFT-1 t1")
+      == CommandResult { exit_code: 1, stdout: printed }
+    expect read_file("lists/dock.txt") is some(list)
+      and list.ends_with("HOLD    X1      -       -        -    -            0\n")
+  })
+}
+
+test "a new carton can't have another carton's id" with scenarios {
+  (ids, message) = each<(List<Text>, Str)>(
+    (["C2"], "2: carton C2 already appears at notice:1"),
+    (["X1", "X1"], "3: carton X1 already appears at SHIFT-1:2"),
+  )
+  with_tool(() => {
+    write_freight([pallet("P1", bolts("C1", 10) + "<carton id='C2'/>")], invoiced: 10)
+    write_record("SHIFT-1", ids.map(id => new_carton(id, "HOLD")))
+    expect run_command("--out lists notice SHIFT-1")
       == CommandResult { exit_code: 2, stderr: "loadmatch: SHIFT-1:{message}\n" }
     expect read_file("lists/report.txt") is none
   })

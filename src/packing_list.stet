@@ -85,7 +85,8 @@ fn carton_table(cartons: [Carton]) -> Text {
     ["Pallet", "Carton", "Notice", "Invoice", "SKU", "Origin", "Pieces"],
   ]
   for carton in cartons.sorted_by(each => (each.pallet[..], each.id[..])) {
-    label: List<Text> = [carton.pallet, carton.id, carton.notice]
+    notice = if carton.provenance is :received(id) { id } else { "-" }
+    label: List<Text> = [carton.pallet, carton.id, notice]
     if carton.items.is_empty() { rows.push(label + ["-", "-", "-", "0"]) }
     for goods in carton.items {
       rows.push(label + [goods.invoice, goods.sku, goods.origin, goods.pieces.with_commas()])

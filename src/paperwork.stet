@@ -8,8 +8,8 @@ import ./ties
 
 part proofs/paperwork
 
-// The moves are in the order that they were made. All else is in the order of the documents' ids,
-// and then as each document has it.
+// The moves are in the order that they were made, and new cartons follow the received ones, by id.
+// All else is in the order of the documents' ids, and then as each document has it.
 pub data Paperwork {
   cartons: List<Carton> = [],
   lines: List<InvoiceLine> = [],
@@ -65,10 +65,16 @@ pub fn Paperwork.gather(take documents: List<Document>) -> Paperwork {
   proof trailers_differ(documents)
 
   var paperwork = Paperwork.joined(documents)
+  paperwork.cartons.sort_by(allocation_rank)
   paperwork.moves.sort_by(move => move.at)
   paperwork.moves = ties.untangled(paperwork.cartons, paperwork.moves)
   check_total(paperwork.cartons)
   paperwork
+}
+
+// Received cartons tie, so they keep their order. They come first, since no id is blank.
+fn allocation_rank(carton: Carton) -> Str {
+  if carton.provenance is :new(_) { carton.id } else { "" }
 }
 
 fn Paperwork.joined(take documents: List<Document>) -> Paperwork {
@@ -82,7 +88,10 @@ fn Paperwork.joined(take documents: List<Document>) -> Paperwork {
     match take document.contents {
       :notice(pallets) => for pallet in take pallets { paperwork.cartons.append(pallet.cartons) }
       :invoice(lines) => paperwork.lines.append(lines)
-      :repacking(moves) => paperwork.moves.append(moves)
+      :repacking(record) => {
+        paperwork.cartons.append(record.new_cartons)
+        paperwork.moves.append(record.moves)
+      }
       :trailer(trailer) => paperwork.trailers.push(trailer)
     }
   }
@@ -95,10 +104,10 @@ spec fn pallets_on(document: Document) -> [Pallet] {
 }
 
 spec fn cartons_on(document: Document) -> [Carton] {
-  if document.contents is :notice(pallets) {
-    pallets.flat_map(pallet => pallet.cartons)
-  } else {
-    []
+  match document.contents {
+    :notice(pallets) => pallets.flat_map(pallet => pallet.cartons)
+    :repacking(record) => record.new_cartons
+    :invoice(_) | :trailer(_) => []
   }
 }
 
@@ -111,7 +120,7 @@ spec fn trailers_on(document: Document) -> [Trailer] {
 }
 
 spec fn moves_on(document: Document) -> [Move] {
-  if document.contents is :repacking(moves) { moves } else { [] }
+  if document.contents is :repacking(record) { record.moves } else { [] }
 }
 
 spec fn has_unique_names(documents: [Document]) -> Bool {

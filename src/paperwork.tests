@@ -25,6 +25,18 @@ test "documents are taken in the order of their ids" {
     == ["N1-C", "N2-C"]
 }
 
+test "new cartons follow the received ones, by id, whatever their records are called" {
+  started = ["A2", "A10", "A1"].map(id => {
+    "<new-carton at='2027-01-07T08:00:00Z' id='{id}' pallet='P1'/>"
+  })
+
+  first = "<repacking id='A'>{started[0]}{started[1]}</repacking>"
+  last = "<repacking id='Z'>{started[2]}</repacking>"
+  received = [notice("N1", "P1").replace("N1-C", "Z"), notice("N2", "P2")]
+  expect gathered(received + [first, last]).cartons.map(carton => carton.id)
+    == ["Z", "N2-C", "A1", "A10", "A2"]
+}
+
 test "moves go by time across time zones, and ties by record and then as written" {
   first = "<repacking id='R1'>{move("E", "08:00:00-06:00")}{move("B", "10:00:00Z")}</repacking>"
   ties = move("D", "10:00:00Z") + move("C", "10:00:00Z")

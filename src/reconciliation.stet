@@ -26,8 +26,8 @@ pub fn reconcile(paperwork: Paperwork) -> Reconciliation {
   // **Paperwork is refused just when it contradicts itself.**
   claim succeeds == is_consistent(paperwork)
 
-  // **Every received carton ends up on exactly one trailer, or remains at the dock,** with all of
-  // its goods, and on the pallet that it was last moved to.
+  // **Every carton ends up on exactly one trailer, or remains at the dock,** with all of its goods,
+  // and on the pallet that it was last moved to.
   claim if succeeds {
     every carton in paperwork.cartons {
       result.loads.sum(load => {
@@ -245,6 +245,7 @@ pub spec fn Reconciliation.has_shipped(self, cartons: [Carton]) -> Bool {
 pub spec fn is_consistent(paperwork: Paperwork) -> Bool {
   paperwork.cartons.all_distinct(carton => carton.id)
     and dock.can_follow(paperwork.cartons, paperwork.moves)
+    and dock.none_is_early(paperwork.cartons, paperwork.moves)
     and loading.list_pallets_once(paperwork.trailers)
 }
 

@@ -9,5 +9,11 @@ pub fn bolts(pieces: Pieces, origin: Country = "MX") -> Goods {
 }
 
 pub fn carton(id: Str, pallet: Str, items: [Goods] = []) -> Carton {
-  Carton { id, notice: "N1", pallet, items, source: on_line(1) }
+  Carton { id, provenance: :received("N1"), pallet, items, source: on_line(1) }
+}
+
+pub fn minute(count: Int) -> Moment { Moment.epoch() + 1m * count }
+
+pub fn new_carton(id: Str, pallet: Str, at: Moment) -> Carton {
+  Carton { ..carton(id, pallet), provenance: :new(at) }
 }
