@@ -38,16 +38,20 @@ pub spec fn pieces_in(cartons: [Carton]) -> Int {
 }
 
 // What goods have to share to count as the same.
-pub spec data Article { invoice: Text, sku: Text, origin: Text }
+pub data Article { invoice: Text, sku: Text, origin: Country }
+
+pub Article is Ordered
+
+pub fn Goods.article(self) -> Article { Article { invoice: @invoice, sku: @sku, origin: @origin } }
 
 pub spec fn Goods.is_of(self, article: Article) -> Bool {
   @invoice == article.invoice and @sku == article.sku and @origin == article.origin
 }
 
+pub spec fn pieces_of(items: [Goods], article: Article) -> Int {
+  items.sum(goods => if goods.is_of(article) { goods.pieces } else { 0 })
+}
+
 pub spec fn pieces_held(cartons: [Carton], article: Article) -> Int {
-  cartons.sum(carton => carton.items.sum(goods => if goods.is_of(article) {
-    goods.pieces
-  } else {
-    0
-  }))
+  cartons.sum(carton => pieces_of(carton.items, article))
 }
