@@ -106,11 +106,7 @@ fn Dock.apply(edit self, move: Move) {
       and carton.exists_at(move.at)
       and carton.pallet == move.from)
 
-  edit carton = @cartons.get(move.carton) else fail Refusal {
-    source: move.source,
-    message: "carton {move.carton} is on no shipping notice",
-  }
-
+  edit carton = @cartons.get(move.carton) else fail refusal.unknown_carton(move.carton, move.source)
   carton.check_exists(move.at, move.source)
   if carton.pallet != move.from {
     message = "carton {carton.id} was on pallet {carton.pallet} at that time, not on {move.from}"

@@ -12,3 +12,7 @@ pub data Refusal { source: Source, message: Text }
 pub fn repeated(what: Str, first: Source, second: Source) -> Refusal {
   Refusal { source: second, message: "{what} already appears at {first}" }
 }
+
+pub fn unknown_carton(id: Str, source: Source) -> Refusal {
+  Refusal { source, message: "carton {id} is on no shipping notice" }
+}
