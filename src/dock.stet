@@ -1,6 +1,7 @@
-// The cartons, received and new, and the pallet that each is on now.
+// The cartons, received and new, with what each holds and the pallet that it's on now.
 import ./freight { Article, Carton, pieces_held, pieces_in }
 import ./refusal { Refusal, Source }
+import ./settling { Transfer }
 
 pub data Move { at: Moment, carton: Text, from: Text, to: Text, source: Source }
 
@@ -28,6 +29,10 @@ pub fn Dock.carton_list(self) -> List<Carton> {
   claim every _, carton in @cartons { result.count_of(carton) == 1 }
 
   @cartons.values()
+}
+
+pub fn Dock.transfer(edit self, transfers: [Transfer]) {
+  for id, tally in settling.settle(@cartons, transfers) { @cartons[id].items = tally.items() }
 }
 
 // Applies the moves in the order given.

@@ -5,6 +5,7 @@ import ./loading { Trailer }
 import ./node { Node }
 import ./pack_sizes { PackSizes }
 import ./refusal { Refusal, Source }
+import ./settling { Transfer }
 import ./xml { Xml }
 
 // The formats go four deep. The slack lets a misplaced element be refused by its name.
@@ -28,7 +29,12 @@ pub type Contents =
 
 pub data Pallet { id: Text, cartons: List<Carton>, source: Source }
 pub data InvoiceLine { number: Text, goods: Goods, source: Source }
-pub data Repacking { new_cartons: List<Carton> = [], moves: List<Move> = [] }
+
+pub data Repacking {
+  new_cartons: List<Carton> = [],
+  moves: List<Move> = [],
+  transfers: List<Transfer> = [],
+}
 
 pub fn read(file: Str, bytes: [u8]) -> Document {
   claim if succeeds { result.is_named_for_trailer() }
@@ -104,10 +110,12 @@ fn read_goods(node: Node, invoice: Str, sizes: PackSizes, least: Size) -> Goods 
 }
 
 fn read_repacking(repacking: Node) -> Repacking {
-  repacking.allow(["id"], children: ["new-carton", "move"])
+  repacking.allow(["id"], children: ["pack", "new-carton", "move", "transfer"])
+  sizes = PackSizes.read(repacking)
   Repacking {
     new_cartons: repacking.children("new-carton").map(read_new_carton),
     moves: repacking.children("move").map(read_move),
+    transfers: repacking.children("transfer").map(transfer => read_transfer(transfer, sizes)),
   }
 }
 
@@ -130,6 +138,22 @@ fn read_move(move: Node) -> Move {
     from: move.text("from"),
     to: move.text("to"),
     source: move.source(),
+  }
+}
+
+fn read_transfer(transfer: Node, sizes: PackSizes) -> Transfer {
+  transfer.allow(["at", "from", "to", "sku", "quantity", "unit", "origin", "invoice"])
+  sku = transfer.text("sku")
+  quantity = transfer.number("quantity", least: 1)
+  Transfer {
+    at: transfer.moment("at"),
+    from: transfer.text("from"),
+    to: transfer.text("to"),
+    invoice: if transfer.has("invoice") { transfer.text("invoice") } else { none },
+    sku,
+    origin: transfer.country("origin"),
+    pieces: sizes.convert(transfer, sku, quantity, transfer.text("unit")),
+    source: transfer.source(),
   }
 }
 

@@ -61,6 +61,30 @@ test "a repacking record can start an empty carton" {
     == :repacking(Repacking { new_cartons: [new_carton("X1", "HOLD", minute(5))] })
 }
 
+test "a transfer uses its own record's packs, and may leave out its invoice" {
+  (attribute, invoice) = each<(Str, Text?)>(("", none), ("invoice='I2'", "I2"))
+  pack = "<pack sku='BOLT' unit='box' contains='50' of='piece'/>"
+  written = "<transfer at='1970-01-01T00:05:00Z' from='C1' to='X1' sku='BOLT' quantity='2' "
+    + "unit='box' origin='mx' {attribute}/>"
+  transfer = Transfer {
+    at: minute(5),
+    from: "C1",
+    to: "X1",
+    invoice,
+    sku: "BOLT",
+    origin: "MX",
+    pieces: 100,
+    source: on_line(1),
+  }
+
+  expect contents_of("<repacking id='R1'>{written}{pack}</repacking>")
+    == :repacking(Repacking { transfers: [transfer] })
+  expect why_refused("<repacking id='R1'>{written}</repacking>")
+    == "1: no <pack> gives the size of a box of BOLT"
+  expect why_refused("<repacking id='R1'>{written.replace("'2'", "'0'")}{pack}</repacking>")
+    .starts_with("1: quantity has to be a whole number from 1")
+}
+
 test "a trailer lists pallets" {
   expect contents_of("<trailer id='T1'><pallet id='P2'/><pallet id='P1'/></trailer>")
     == :trailer(Trailer { id: "T1", pallets: ["P2", "P1"], source: on_line(1) })
@@ -108,6 +132,8 @@ fn paths() -> List<List<Text>> {
     ["invoice id='I1'", pack],
     ["repacking id='R1'", "move at='2027-01-07T08:00:00Z' carton='C1' from='P1' to='P2'"],
     ["repacking id='R1'", "new-carton at='2027-01-07T08:00:00Z' id='X1' pallet='P1'"],
+    ["repacking id='R1'", "transfer at='2027-01-07T08:00:00Z' from='C1' to='X1' {goods}"],
+    ["repacking id='R1'", pack],
     ["trailer id='T1'", "pallet id='P1'"],
   ]
   deepest.flat_map(path => List.filled_by(path.size, depth => copy path[..depth + 1]))

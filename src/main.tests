@@ -57,10 +57,17 @@ test "a flag gives exit code 1, and the lists are still written" with scenarios 
   })
 }
 
-fn bolts(carton: Str, pieces: Int) -> Text {
-  item = "<item sku='BOLT' quantity='{pieces}' unit='piece' origin='MX'/>"
-  "<carton id='{carton}'>{item}</carton>"
+// The attributes that an item, a line and a transfer share.
+fn goods(pieces: Int, sku: Str = "BOLT", origin: Str = "MX", billed_on: Str? = none) -> Text {
+  named = if billed_on is some(id) { " invoice='{id}'" } else { "" }
+  "sku='{sku}' quantity='{pieces}' unit='piece' origin='{origin}'{named}"
 }
+
+fn carton_of(id: Str, items: [Text]) -> Text {
+  "<carton id='{id}'>{items.map(item => "<item {item}/>").join("")}</carton>"
+}
+
+fn bolts(carton: Str, pieces: Int) -> Text { carton_of(carton, [goods(pieces)]) }
 
 fn pallet(id: Str, cartons: Str = "") -> Text { "<pallet id='{id}'>{cartons}</pallet>" }
 
@@ -70,6 +77,10 @@ fn move(carton: Str, from: Str, to: Str, time: Str = "14:00:00Z") -> Text {
 
 fn new_carton(id: Str, on_pallet: Str, time: Str = "14:00:00Z") -> Text {
   "<new-carton at='2027-01-07T{time}' id='{id}' pallet='{on_pallet}'/>"
+}
+
+fn transfer(from: Str, to: Str, taken: Str, time: Str = "14:00:00Z") -> Text {
+  "<transfer at='2027-01-07T{time}' from='{from}' to='{to}' {taken}/>"
 }
 
 // Replaces the files notice and invoice. The invoice is for so many bolts.
@@ -240,6 +251,54 @@ test "a new carton can't have another carton's id" with scenarios {
     write_record("SHIFT-1", ids.map(id => new_carton(id, "HOLD")))
     expect run_command("--out lists notice SHIFT-1")
       == CommandResult { exit_code: 2, stderr: "loadmatch: SHIFT-1:{message}\n" }
+    expect read_file("lists/report.txt") is none
+  })
+}
+
+test "only the cartons that a transfer names have their rows merged and sorted" with scenarios {
+  items = [goods(1, "NUT"), goods(2), goods(3)]
+  cartons = carton_of("C1", items) + carton_of("C2", items) + bolts("C3", 4)
+  rows = """
+    Pallet  Carton  Notice  Invoice  SKU   Origin  Pieces
+    P1      C1      ASN-1   INV-1    NUT   MX           1
+    P1      C1      ASN-1   INV-1    BOLT  MX           2
+    P1      C1      ASN-1   INV-1    BOLT  MX           3
+    P1      C2      ASN-1   INV-1    BOLT  MX           9
+    P1      C2      ASN-1   INV-1    NUT   MX           1
+    P1      C3      ASN-1   -        -     -            0
+
+    """
+  with_tool(() => {
+    write_freight([pallet("P1", cartons)], invoiced: 14)
+    write_record("SHIFT-1", [transfer("C3", "C2", goods(4))])
+    expect run_command("--out lists notice invoice SHIFT-1 t1").exit_code == 1
+    expect read_file("lists/trailer-T1.txt") is some(list) and list.ends_with(rows)
+  })
+}
+
+test "a transfer that breaks a rule is refused at its line" with scenarios {
+  (cartons, elements, message) = each<(Text, List<Text>, Str)>(
+    (
+      carton_of("C1", [goods(5), goods(20, origin: "CN")]) + bolts("C2", 10),
+      [transfer("C2", "C1", goods(10), "14:01:00Z"), transfer("C1", "C2", goods(6))],
+      "carton C1 lacks 1 piece of BOLT from MX for invoice INV-1 at that time",
+    ),
+    (
+      carton_of("C1", [goods(10), goods(3, billed_on: "INV-2")]) + carton_of("C2", []),
+      [transfer("C1", "C2", goods(3, billed_on: "INV-2")), transfer("C1", "C2", goods(5))],
+      "carton C1 held BOLT from MX under several invoices, so one has to be named",
+    ),
+    (
+      bolts("C1", 10),
+      [new_carton("X1", "P1", "14:01:00Z"), transfer("C1", "X1", goods(2))],
+      "carton X1 wasn't started until later, at SHIFT-1:2",
+    ),
+  )
+  with_tool(() => {
+    write_freight([pallet("P1", cartons)], invoiced: 10)
+    write_record("SHIFT-1", elements)
+    expect run_command("--out lists notice SHIFT-1")
+      == CommandResult { exit_code: 2, stderr: "loadmatch: SHIFT-1:3: {message}\n" }
     expect read_file("lists/report.txt") is none
   })
 }

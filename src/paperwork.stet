@@ -4,6 +4,7 @@ import ./documents { Document, InvoiceLine, Pallet }
 import ./freight { Carton, pieces_in }
 import ./loading { Trailer }
 import ./refusal { Refusal, Source }
+import ./settling { Transfer }
 import ./ties
 
 part proofs/paperwork
@@ -14,6 +15,7 @@ pub data Paperwork {
   cartons: List<Carton> = [],
   lines: List<InvoiceLine> = [],
   moves: List<Move> = [],
+  transfers: List<Transfer> = [],
   trailers: List<Trailer> = [],
 }
 
@@ -40,6 +42,10 @@ pub fn Paperwork.gather(take documents: List<Document>) -> Paperwork {
     is_permutation(result.moves, (old documents).flat_map(moves_on))
   }
 
+  claim if succeeds {
+    is_permutation(result.transfers, (old documents).flat_map(transfers_on))
+  }
+
   // No trailer has two lists.
   claim if succeeds and (old documents).all(document => document.is_named_for_trailer()) {
     result.trailers.all_distinct(trailer => trailer.id)
@@ -60,6 +66,7 @@ pub fn Paperwork.gather(take documents: List<Document>) -> Paperwork {
   proof reordered(documents, old documents, lines_on)
   proof reordered(documents, old documents, trailers_on)
   proof reordered(documents, old documents, moves_on)
+  proof reordered(documents, old documents, transfers_on)
   proof judged_alike(documents, old documents)
   check_names(documents)
   proof trailers_differ(documents)
@@ -82,6 +89,7 @@ fn Paperwork.joined(take documents: List<Document>) -> Paperwork {
   claim result.lines == (old documents).flat_map(lines_on)
   claim result.trailers == (old documents).flat_map(trailers_on)
   claim result.moves == (old documents).flat_map(moves_on)
+  claim result.transfers == (old documents).flat_map(transfers_on)
 
   var paperwork = Paperwork {}
   for document in take documents {
@@ -91,6 +99,7 @@ fn Paperwork.joined(take documents: List<Document>) -> Paperwork {
       :repacking(record) => {
         paperwork.cartons.append(record.new_cartons)
         paperwork.moves.append(record.moves)
+        paperwork.transfers.append(record.transfers)
       }
       :trailer(trailer) => paperwork.trailers.push(trailer)
     }
@@ -121,6 +130,10 @@ spec fn trailers_on(document: Document) -> [Trailer] {
 
 spec fn moves_on(document: Document) -> [Move] {
   if document.contents is :repacking(record) { record.moves } else { [] }
+}
+
+spec fn transfers_on(document: Document) -> [Transfer] {
+  if document.contents is :repacking(record) { record.transfers } else { [] }
 }
 
 spec fn has_unique_names(documents: [Document]) -> Bool {

@@ -183,6 +183,7 @@ pub fn reconcile(paperwork: Paperwork) -> Reconciliation {
   }
 
   var floor = Dock.receive(paperwork.cartons)
+  floor.transfer(paperwork.transfers)
   floor.repack(paperwork.moves)
   cartons = floor.carton_list()
   prove cartons == paperwork.cartons.map(carton => Carton {
