@@ -2,6 +2,7 @@
 import ./freight { Article, Carton, pieces_held, pieces_in }
 import ./refusal { Refusal, Source }
 import ./settling { Transfer }
+import ./tally { Recount }
 
 pub data Move { at: Moment, carton: Text, from: Text, to: Text, source: Source }
 
@@ -31,8 +32,16 @@ pub fn Dock.carton_list(self) -> List<Carton> {
   @cartons.values()
 }
 
-pub fn Dock.transfer(edit self, transfers: [Transfer]) {
-  for id, tally in settling.settle(@cartons, transfers) { @cartons[id].items = tally.items() }
+// Returns the counts that changed, by carton.
+pub fn Dock.transfer(edit self, transfers: [Transfer]) -> Map<Text, List<Recount>> {
+  var recounts = Map<Text, List<Recount>>()
+  for id, held in settling.settle(@cartons, transfers) {
+    edit carton = @cartons[id]
+    recounts[id] = held.recounts(carton.items)
+    carton.items = held.items()
+  }
+
+  recounts
 }
 
 // Applies the moves in the order given.

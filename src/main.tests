@@ -83,14 +83,22 @@ fn transfer(from: Str, to: Str, taken: Str, time: Str = "14:00:00Z") -> Text {
   "<transfer at='2027-01-07T{time}' from='{from}' to='{to}' {taken}/>"
 }
 
-// Replaces the files notice and invoice. The invoice is for so many bolts.
-fn write_freight(pallets: [Text], invoiced: Int) {
+fn invoice_for(id: Str, billed: [Text]) -> Text {
+  lines = List.filled_by(billed.size, at => "<line number='{at + 1}' {billed[at]}/>")
+  "<invoice id='{id}'>{lines.join("")}</invoice>"
+}
+
+fn write_notice(pallets: [Text]) {
   write_file(
     "notice",
     "<shipping-notice id='ASN-1' invoice='INV-1'>{pallets.join("")}</shipping-notice>",
   )
-  line = "<line number='1' sku='BOLT' quantity='{invoiced}' unit='piece' origin='MX'/>"
-  write_file("invoice", "<invoice id='INV-1'>{line}</invoice>")
+}
+
+// Replaces the files notice and invoice. The invoice is for so many bolts.
+fn write_freight(pallets: [Text], invoiced: Int) {
+  write_notice(pallets)
+  write_file("invoice", invoice_for("INV-1", [goods(invoiced)]))
 }
 
 // The file is named for the record, and its first element is on line 2.
@@ -252,6 +260,117 @@ test "a new carton can't have another carton's id" with scenarios {
     expect run_command("--out lists notice SHIFT-1")
       == CommandResult { exit_code: 2, stderr: "loadmatch: SHIFT-1:{message}\n" }
     expect read_file("lists/report.txt") is none
+  })
+}
+
+test "extra pieces can be pulled into a new carton, and held back" with scenarios {
+  printed = """
+    Trailer T1: 1 pallet, 1 carton, 10 pieces
+    At the dock: 1 pallet, 1 carton, 2 pieces
+    Repacked: carton C1 (trailer T1) now holds 10 pieces of BOLT from MX for invoice INV-1 (was 12)
+    Repacked: carton X1 (the dock) now holds 2 pieces of BOLT from MX for invoice INV-1 (was 0)
+
+    SURPLUS: 2 pieces of BOLT from MX, beyond invoice INV-1 (the dock, carton X1)
+    LEFT AT THE DOCK: pallet HOLD is on no trailer list, and holds 1 carton, 2 pieces
+
+    """
+  pulled = transfer("C1", "X1", goods(2, billed_on: "INV-1"), "14:05:00Z")
+  with_tool(() => {
+    write_freight([pallet("P1", bolts("C1", 12))], invoiced: 10)
+    write_record("SHIFT-1", [new_carton("X1", "HOLD"), pulled])
+    expect run_command("--out lists notice invoice SHIFT-1 t1")
+      == CommandResult { exit_code: 1, stdout: printed }
+  })
+}
+
+test "a carton can be emptied, by the case, into one on another trailer" with scenarios {
+  printed = """
+    Trailer T1: 1 pallet, 1 carton, 0 pieces
+    Trailer T2: 1 pallet, 1 carton, 1,230 pieces
+    At the dock: 0 pallets, 0 cartons, 0 pieces
+    Repacked: carton C1 (trailer T1) now holds 0 pieces of BOLT from MX for invoice INV-1 (was 1,200)
+    Repacked: carton C2 (trailer T2) now holds 1,200 pieces of BOLT from MX for invoice INV-1 (was 0)
+
+    Nothing is flagged.
+
+    """
+  with_tool(() => {
+    write_notice([
+      pallet("P1", carton_of("C1", [goods(700), goods(500)])),
+      pallet("P2", carton_of("C2", [goods(30, origin: "CN")])),
+    ])
+    write_file("invoice", invoice_for("INV-1", [goods(1200), goods(30, origin: "CN")]))
+    write_record("SHIFT-1", [
+      "<pack sku='BOLT' unit='box' contains='50' of='piece'/>",
+      "<pack sku='BOLT' unit='case' contains='4' of='box'/>",
+      transfer("C1", "C2", "sku='BOLT' quantity='6' unit='case' origin='mx'"),
+    ])
+    write_file("t2", "<trailer id='T2'>{pallet("P2")}</trailer>")
+    expect run_command("--out lists notice invoice SHIFT-1 t1 t2")
+      == CommandResult { stdout: printed }
+  })
+}
+
+test "two records can start, fill and move cartons, all at the same time" with scenarios {
+  printed = """
+    Trailer T1: 1 pallet, 2 cartons, 1 piece
+    Trailer T2: 1 pallet, 1 carton, 9 pieces
+    At the dock: 0 pallets, 0 cartons, 0 pieces
+    Repacked: carton C1 (trailer T1) now holds 1 piece of BOLT from MX for invoice INV-1 (was 10)
+    Repacked: carton X2 (trailer T2) now holds 9 pieces of BOLT from MX for invoice INV-1 (was 0)
+
+    Nothing is flagged.
+
+    """
+  with_tool(() => {
+    write_freight([pallet("P1", bolts("C1", 10))], invoiced: 10)
+    write_record("SHIFT-10", [
+      move("X2", "STAGE", "P2", "08:00:00-06:00"),
+      transfer("X1", "X2", goods(9, billed_on: "INV-1"), "08:00:00-06:00"),
+    ])
+    write_record("SHIFT-9", [
+      transfer("C1", "X1", goods(9)),
+      new_carton("X2", "STAGE"),
+      new_carton("X1", "P1"),
+    ])
+    write_file("t2", "<trailer id='T2'>{pallet("P2")}</trailer>")
+    expect run_command("--out lists notice invoice SHIFT-10 SHIFT-9 t1 t2")
+      == CommandResult { stdout: printed }
+  })
+}
+
+test "repacked cartons are reported by id, but new ones are allocated last" with scenarios {
+  printed = """
+    Trailer T1: 1 pallet, 3 cartons, 17 pieces
+    At the dock: 0 pallets, 0 cartons, 0 pieces
+    Repacked: carton A10 (trailer T1) now holds 2 pieces of BOLT from MX for invoice INV-1 (was 0)
+    Repacked: carton A2 (trailer T1) now holds 2 pieces of BOLT from MX for invoice INV-1 (was 0)
+    Repacked: carton A2 (trailer T1) now holds 4 pieces of HINGE from CN for invoice INV-1 (was 0)
+    Repacked: carton A2 (trailer T1) now holds 3 pieces of BOLT from MX for invoice INV-2 (was 0)
+    Repacked: carton C1 (trailer T1) now holds 6 pieces of BOLT from MX for invoice INV-1 (was 10)
+    Repacked: carton C1 (trailer T1) now holds 0 pieces of HINGE from CN for invoice INV-1 (was 4)
+    Repacked: carton C1 (trailer T1) now holds 0 pieces of BOLT from MX for invoice INV-2 (was 3)
+
+    ORIGIN MISMATCH: 4 pieces of HINGE from CN, where invoice INV-1 line 2 declares MX (trailer T1, carton A2)
+    SURPLUS: 3 pieces of BOLT from MX, beyond invoice INV-1 (trailer T1, cartons A10, A2)
+
+    """
+  hinges = goods(4, "HINGE", "CN")
+  other_bolts = goods(3, billed_on: "INV-2")
+  with_tool(() => {
+    write_notice([pallet("P1", carton_of("C1", [hinges, goods(10), other_bolts]))])
+    write_file("i1", invoice_for("INV-1", [goods(7), goods(4, "HINGE")]))
+    write_file("i2", invoice_for("INV-2", [goods(3)]))
+    write_record("SHIFT-1", [
+      new_carton("A2", "P1"),
+      new_carton("A10", "P1", "14:01:00Z"),
+      transfer("C1", "A2", hinges, "14:02:00Z"),
+      transfer("C1", "A2", other_bolts, "14:03:00Z"),
+      transfer("C1", "A2", goods(2), "14:04:00Z"),
+      transfer("C1", "A10", goods(2), "14:05:00Z"),
+    ])
+    expect run_command("--out lists notice i1 i2 SHIFT-1 t1")
+      == CommandResult { exit_code: 1, stdout: printed }
   })
 }
 

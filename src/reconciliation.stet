@@ -6,6 +6,7 @@ import ./freight { Article, Carton, Pieces, pieces_held, pieces_in }
 import ./loading { EmptyPallet, Load }
 import ./packing { Heading, PackingLine, is_in_load, pieces_listed, pieces_loaded, pieces_marked }
 import ./paperwork { Paperwork }
+import ./tally { Recount }
 
 part proofs/reconciliation
 
@@ -15,6 +16,7 @@ pub data Reconciliation {
   invoice_lines: List<InvoiceLine>,
   shortages: List<Pieces>,  // for each invoice line
   empty_pallets: List<EmptyPallet>,
+  recounts: Map<Text, List<Recount>>,  // by carton
 }
 
 pub fn reconcile(paperwork: Paperwork) -> Reconciliation {
@@ -183,7 +185,7 @@ pub fn reconcile(paperwork: Paperwork) -> Reconciliation {
   }
 
   var floor = Dock.receive(paperwork.cartons)
-  floor.transfer(paperwork.transfers)
+  recounts = floor.transfer(paperwork.transfers)
   floor.repack(paperwork.moves)
   cartons = floor.carton_list()
   prove cartons == paperwork.cartons.map(carton => Carton {
@@ -230,6 +232,7 @@ pub fn reconcile(paperwork: Paperwork) -> Reconciliation {
     invoice_lines: paperwork.lines,
     shortages: allocated.shortages,
     empty_pallets: loading.empty_pallets(cartons, paperwork.trailers),
+    recounts,
   }
 }
 

@@ -1,4 +1,5 @@
 // Sums up a run: what's on each trailer, and all that needs someone's attention.
+import ./freight { Article }
 import ./loading
 import ./packing { PackingLine }
 import ./packing_list
@@ -18,6 +19,7 @@ pub fn Report.of(reconciled: Reconciliation) -> Report {
     })
   }
 
+  text.add(repacked(reconciled))
   flags = shortages(reconciled)
     + flagged_goods(reconciled)
     + empty_pallets(reconciled)
@@ -31,6 +33,26 @@ pub spec fn is_all_clear(reconciled: Reconciliation) -> Bool {
     and reconciled.packing_lines.all(line => line.heading.outcome is :invoiced(_))
     and reconciled.empty_pallets.is_empty()
     and reconciled.loads.all(load => load.place != :dock or load.cartons.is_empty())
+}
+
+// The lines that say which cartons need new labels.
+fn repacked(reconciled: Reconciliation) -> Text {
+  var lines = List<(Str, Text)>()
+  for load in reconciled.loads {
+    for carton in load.cartons {
+      recounts = reconciled.recounts.get(carton.id) else continue
+      for recount in recounts {
+        Article { invoice, sku, origin } = recount.article
+        goods = amount(recount.now, sku, origin)
+        line = "Repacked: carton {carton.id} ({load.place}) now holds {goods} "
+          + "for invoice {invoice} (was {recount.was.with_commas()})\n"
+        lines.push((carton.id, line))
+      }
+    }
+  }
+
+  lines.sort_by(((carton, _)) => carton)
+  lines.map(((_, line)) => line).join("")
 }
 
 fn shortages(reconciled: Reconciliation) -> List<Text> {

@@ -1,5 +1,5 @@
 // What an opened carton holds, by article.
-import ./freight { Article, Country, Goods }
+import ./freight { Article, Country, Goods, Pieces }
 
 // A count may be below 0, or beyond an Int, partway through the transfers of an instant.
 pub type Tally {
@@ -34,12 +34,23 @@ pub fn Tally.held_under(self, sku: Str, origin: Country) -> HeldUnder {
 }
 
 // Returns each article that was ever counted, in order.
-pub fn Tally.articles(self) -> List<Article> { @counts.keys().sorted() }
+fn Tally.articles(self) -> List<Article> { @counts.keys().sorted() }
 
 // Returns an item for each article that has any pieces, in order.
 pub fn Tally.items(self) -> List<Goods> {
   @articles().filter(article => @count(article) > 0).map(article => {
     Article { invoice, sku, origin } = article
     Goods { invoice, sku, origin, pieces: Int(@count(article)) }
+  })
+}
+
+// An article whose count in a carton has changed.
+pub data Recount { article: Article, was: Pieces, now: Pieces }
+
+// Compares the tally with the items that it was made from. The articles are in order.
+pub fn Tally.recounts(self, items: [Goods]) -> List<Recount> {
+  before = Tally.of(items)
+  @articles().filter(article => @count(article) != before.count(article)).map(article => {
+    Recount { article, was: Int(before.count(article)), now: Int(@count(article)) }
   })
 }

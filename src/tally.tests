@@ -14,6 +14,18 @@ test "an article that has run out has no item" {
   expect tally.articles() == [bolts(2).article()]
 }
 
+test "just the articles whose counts end other than they began are recounted" {
+  items = [bolts(1), bolts(5, "US"), bolts(2)]
+  var tally = Tally.of(items)
+  tally.add(bolts(0).article(), -3)
+  tally.add(bolts(0, "CN").article(), 4)
+  for change in [-5, 5] { tally.add(bolts(0, "US").article(), change) }
+  expect tally.recounts(items) == [
+    Recount { article: bolts(0, "CN").article(), was: 0, now: 4 },
+    Recount { article: bolts(0).article(), was: 3, now: 0 },
+  ]
+}
+
 test "goods are held under just the invoices that have pieces left" {
   var tally = Tally.of([bolts(2), Goods { ..bolts(3), invoice: "I2" }, bolts(1, "CN")])
   expect tally.held_under("BOLT", "MX") == :several_invoices
