@@ -6,8 +6,9 @@ import ./packing_list
 import ./paperwork { Paperwork }
 import ./reconciliation
 import ./report { Report }
+import ./rework_model { Contradiction }
 import ./worlds {
-  Article, Destination, Invoice, Minute, Move, Notice, Origin, Pallet, World, invoice_box,
+  Article, Destination, Invoice, Minute, Move, Notice, Origin, Pallet, Rework, World, invoice_box,
 }
 
 // What became of a piece. A mismatched one has the origin that its line declares.
@@ -27,24 +28,25 @@ data Placed {
   place: Destination,
   pallet: Pallet,
   id: Int,
-  notice: Notice,
+  notice: Notice?,
   items: List<(Article, Int)>,
+  began_with: List<(Article, Int)>,
 }
 
 // How the day ends.
 data Model { cartons: List<Placed>, pieces: List<Piece>, unfilled: List<Slot> }
 
-// The refusal may have any one of these messages.
-data Contradiction { messages: List<Text> }
-
 // Returns the pallet that each carton ends on.
-fn follow_moves(world: World, moves: [Move]) -> List<Pallet> {
+fn follow_moves(world: World, moves: [Move], rework: Rework) -> List<Pallet> {
   var pallets = world.cartons.map(carton => carton.pallet)
   by_time = worlds.order_of(moves.map(move => move.step)).map(at => moves[at])
   for (minute, id) in Set.of(by_time.map(move => (move.step.minute, move.carton))) {
     tied = moves.filter(move => move.step.minute == minute and move.carton == id)
-    start = pallets.get(id)
-      else fail Contradiction { messages: ["carton {id} is on no shipping notice"] }
+    if rework_model.why_absent(world, rework, id, minute) is some(message) {
+      fail Contradiction { messages: [message] }
+    }
+
+    start = pallets[id]
     pallets[id] = end_of_any_order(start, tied)
       else fail Contradiction { messages: objections(start, tied) }
   }
@@ -77,25 +79,31 @@ fn objections(start: Pallet, moves: [Move]) -> List<Text> {
 }
 
 // Returns the cartons in the order that their goods are allocated.
-fn placed_cartons(world: World, moves: [Move]) -> List<Placed> {
-  pallets = follow_moves(world, moves)
-  var placed = List<Placed>()
+fn placed_cartons(world: World, moves: [Move], rework: Rework) -> List<Placed> {
+  began = rework_model.first_items(world, rework)
+  ended = rework_model.last_items(world, rework)
+  pallets = follow_moves(world, moves, rework)
+  var order = List<(Int, Notice?)>()
   for notice in Notice.all {
     for arrived_on in world.pallets_on(notice) {
       for id, carton in world.cartons {
-        if carton.pallet != arrived_on { continue }
-        pallet = pallets[id]
-        items = carton.items.map(item => (item.article, item.pieces(notice.box)))
-        placed.push(Placed { place: world.destinations[Int(pallet)], pallet, id, notice, items })
+        if carton.pallet == arrived_on and not rework.started.has(id) { order.push((id, notice)) }
       }
     }
   }
 
+  for id in rework.started.keys().sorted() { order.push((id, none)) }
+  placed = order.map(((id, notice)) => {
+    pallet = pallets[id]
+    place = world.destinations[Int(pallet)]
+    Placed { place, pallet, id, notice, items: ended[id], began_with: began[id] }
+  })
+
   placed.sorted_by(carton => Int(carton.place))
 }
 
-fn Model.of(world: World, moves: [Move]) -> Model {
-  cartons = placed_cartons(world, moves)
+fn Model.of(world: World, moves: [Move], rework: Rework) -> Model {
+  cartons = placed_cartons(world, moves, rework)
   var pieces = List<Piece>(), slots = List<Slot>()
   for carton in cartons {
     for (article, count) in carton.items {
@@ -176,7 +184,7 @@ fn Model.carton_rows(self, place: Destination) -> List<Text> {
   var rows = List<Text>()
   for carton in @cartons.sorted_by(each => (Int(each.pallet), each.id)) {
     if carton.place != place { continue }
-    label = "{carton.pallet} {carton.id} {carton.notice}"
+    label = "{carton.pallet} {carton.id} {carton.notice?.name else "-"}"
     if carton.items.is_empty() { rows.push("{label} - - - 0") }
     for (article, count) in carton.items {
       rows.push("{label} {article.invoice} {article.sku} {article.origin.code()} {count}")
@@ -203,6 +211,30 @@ fn Model.list(self, place: Destination) -> Page {
   page
 }
 
+fn Destination.label(self) -> Text {
+  if self == :dock { "the dock" } else { "trailer {self}" }
+}
+
+fn count_in(items: [(Article, Int)], article: Article) -> Int {
+  items.filter(item => item.0 == article).sum(item => item.1)
+}
+
+fn Model.repacked(self) -> List<Text> {
+  var lines = List<Text>()
+  for carton in @cartons.sorted_by(each => each.id) {
+    for article in rework_model.articles() {
+      (was, now) = (count_in(carton.began_with, article), count_in(carton.items, article))
+      if was == now { continue }
+      lines.push(
+        "Repacked: carton {carton.id} ({carton.place.label()}) now holds {article.amount(now)} "
+          + "for invoice {article.invoice} (was {was})"
+      )
+    }
+  }
+
+  lines
+}
+
 fn Model.shortages(self, world: World) -> List<Text> {
   var flags = List<Text>()
   for invoice in Invoice.all {
@@ -222,8 +254,7 @@ fn Model.shortages(self, world: World) -> List<Text> {
 fn Model.flag(self, row: Row, world: World) -> Text? {
   pieces = @pieces.filter(piece => piece.row == row)
   ids = Set.of(pieces.map(piece => "{piece.carton}")).keys()
-  place = if row.place == :dock { "the dock" } else { "trailer {row.place}" }
-  found = "({place}, carton{if ids.size == 1 { "" } else { "s" }} {ids.join(", ")})"
+  found = "({row.place.label()}, carton{if ids.size == 1 { "" } else { "s" }} {ids.join(", ")})"
   goods = row.article.amount(pieces.size)
   invoice = row.article.invoice
   match row.fate {
@@ -262,15 +293,15 @@ fn Model.flags(self, world: World) -> List<Text> {
 
 data Printed { lists: List<Page>, report: List<Text>, has_flags: Bool }
 
-fn expected(world: World, moves: [Move]) -> Printed {
-  model = Model.of(world, moves)
+fn expected(world: World, moves: [Move], rework: Rework = Rework {}) -> Printed {
+  model = Model.of(world, moves, rework)
   flags = model.flags(world)
   var lines: List<Text> = [
     "Trailer t1: {model.totals(:t1)}",
     "Trailer t2: {model.totals(:t2)}",
     "At the dock: {model.totals(:dock)}",
-    "",
   ]
+  lines += model.repacked() + [""]
   if flags.is_empty() { lines.push("Nothing is flagged.") }
   Printed {
     lists: Destination.all.map(place => model.list(place)),
@@ -348,9 +379,26 @@ test "it makes no difference which record has a move, or where" (
   expect_as_modeled(world, moves)
 }
 
-fn expect_as_modeled(world: World, moves: [Move]) {
-  texts = world.documents(moves)
-  printed = expected(world, moves) catch contradiction {
+test "new cartons and transfers give the model's lists and report" (world: World, seed: u64) {
+  var rng = random.new(seed)
+  moves = world.moves()
+  rework = rework_model.sound_rework(world, edit rng)
+  expect actual(world.documents(moves, rework)) == expected(world, moves, rework)
+}
+
+test "a slip in a transfer or a new carton is refused just when the model can't follow it" (
+  world: World,
+  seed: u64,
+) {
+  var rng = random.new(seed)
+  var rework = rework_model.sound_rework(world, edit rng)
+  rework_model.make_slip(world, edit rework, edit rng)
+  expect_as_modeled(world, world.moves(), rework)
+}
+
+fn expect_as_modeled(world: World, moves: [Move], rework: Rework = Rework {}) {
+  texts = world.documents(moves, rework)
+  printed = expected(world, moves, rework) catch contradiction {
     expect why_refused(texts) is some(message) and contradiction.messages.has(message)
     return
   }

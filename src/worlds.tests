@@ -7,17 +7,21 @@ pub type Sku = bolt | nut
 pub type Origin = mx | us | cn
 pub type Pallet = p1 | p2 | p3 | p4 | p5
 pub type Destination = t1 | t2 | dock
-pub type Record = r1 | r2
 pub type Unit = piece | box | case
 pub type Quantity = Int where 1 <= it <= 3
 pub type Minute = Int where 0 <= it <= last_minute
 
-const last_minute = 11
+pub const last_minute = 11
 
 // The documents disagree about the size of a box.
 pub table Notice | box: Int | invoice: Invoice {
   n1             | 2        | :i1
   n2             | 4        | :i2
+}
+
+pub table Record | box: Int {
+  r1             | 1
+  r2             | 5
 }
 
 pub const invoice_box = 3
@@ -86,10 +90,19 @@ pub fn World.moves(self) -> List<Move> {
   moves
 }
 
-pub fn World.documents(self, moves: [Move]) -> List<Text> {
-  Notice.all.map(id => @notice(id))
+// When something was done, and which record says so.
+pub data Stamp { minute: Minute, zone: Zone, record: Record }
+
+pub data Transfer { from: Int, to: Int, entry: Entry, has_invoice: Bool, stamp: Stamp }
+
+// What's done to a world's cartons besides moving them. One that's started is new, so it's left off
+// its notice, and has none of its items.
+pub data Rework { started: Map<Int, Stamp> = Map(), transfers: List<Transfer> = [] }
+
+pub fn World.documents(self, moves: [Move], rework: Rework = Rework {}) -> List<Text> {
+  Notice.all.map(id => @notice(id, rework))
     + Invoice.all.map(id => @invoice(id))
-    + Record.all.map(id => repacking(id, moves))
+    + Record.all.map(id => @repacking(id, moves, rework))
     + [@trailer(:t1), @trailer(:t2)]
 }
 
@@ -106,12 +119,12 @@ fn Entry.attributes(self) -> Text {
   "sku='{@article.sku}' origin='{@article.origin}' quantity='{@quantity}' unit='{@unit}'"
 }
 
-fn World.notice(self, id: Notice) -> Text {
+fn World.notice(self, id: Notice, rework: Rework) -> Text {
   var text = "<shipping-notice id='{id}' invoice='{id.invoice}'>{packs(id.box)}"
   for pallet in @pallets_on(id) {
     text.add("<pallet id='{pallet}'>")
     for number, carton in @cartons {
-      if carton.pallet != pallet { continue }
+      if carton.pallet != pallet or rework.started.has(number) { continue }
       items = carton.items.map(item => {
         invoice = item.article.invoice
         "<item {item.attributes()} {if invoice == id.invoice { "" } else { "invoice='{invoice}'" }}/>"
@@ -140,14 +153,35 @@ fn World.trailer(self, id: Destination) -> Text {
   "<trailer id='{id}'>{pallets.map(pallet => "<pallet id='{pallet}'/>").join("")}</trailer>"
 }
 
-fn repacking(id: Record, moves: [Move]) -> Text {
+fn time(minute: Minute, zone: Zone) -> Text {
+  "2027-01-07T{zone.hour}:{minute.zero_pad(2)}:00{zone.offset}"
+}
+
+fn World.repacking(self, id: Record, moves: [Move], rework: Rework) -> Text {
   var text = "<repacking id='{id}'>"
   for move in moves {
     step = move.step
     if step.record != id { continue }
-    at = "2027-01-07T{step.zone.hour}:{step.minute.zero_pad(2)}:00{step.zone.offset}"
+    at = time(step.minute, step.zone)
     text.add("<move at='{at}' carton='{move.carton}' from='{move.from}' to='{step.to}'/>")
   }
 
+  if not rework.transfers.is_empty() { text.add(packs(id.box)) }
+  for transfer in rework.transfers {
+    if transfer.stamp.record == id { text.add(transfer.element()) }
+  }
+
+  for carton, stamp in rework.started {
+    if stamp.record != id { continue }
+    at = time(stamp.minute, stamp.zone)
+    text.add("<new-carton at='{at}' id='{carton}' pallet='{@cartons[carton].pallet}'/>")
+  }
+
   text + "</repacking>"
+}
+
+fn Transfer.element(self) -> Text {
+  invoice = if @has_invoice { "invoice='{@entry.article.invoice}'" } else { "" }
+  "<transfer at='{time(@stamp.minute, @stamp.zone)}' from='{@from}' to='{@to}' "
+    + "{@entry.attributes()} {invoice}/>"
 }
