@@ -107,10 +107,11 @@ fn article_meant(transfer: Transfer, held: [Article]) -> Article {
 
 // Makes some of the cartons new. Few random transfers can be made, so this tries many.
 pub fn sound_rework(world: World, edit rng: Rng) -> Rework {
-  var rework = Rework {}
-  for id in 0..world.cartons.size {
+  var rework = Rework {}, ids = List.filled_by(world.cartons.size, id => id)
+  rng.shuffle(edit ids)
+  for id in ids {
     minutes = world.moves().filter(move => move.carton == id).map(move => move.step.minute)
-    if rng.below(4) == 0 {
+    if rng.below(3) == 0 {
       rework.started[id] = any_stamp(edit rng, minutes.min() else 2)
     }
   }
