@@ -1,0 +1,71 @@
+#!/bin/sh
+# Runs the built program, $PROGRAM, on 100,000 transfers in several shapes. In each of them, some
+# step would take minutes if it were quadratic.
+set -eu
+n=${TRANSFERS:-100000}
+
+echo '<trailer id="T"><pallet id="P"/></trailer>' > trailer.xml
+
+# Takes the exit code to expect, and awk code to run for each i below n. That code puts items in the
+# carton C, starts cartons, and transfers pieces at so many microseconds past the hour.
+try() {
+  shape=$2
+  awk -v n="$n" '
+    function goods(sku, quantity, invoice) {
+      return "sku=\"" sku "\" quantity=\"" quantity "\" unit=\"piece\" origin=\"MX\"" \
+        (invoice == "" ? "" : " invoice=\"" invoice "\"")
+    }
+    function at(time) { return sprintf("at=\"2027-01-07T14:00:00.%06dZ\"", time) }
+    function item(held) { print "<item " held "/>" > "notice.xml" }
+    function start(id) { print "<new-carton " at(0) " id=\"" id "\" pallet=\"P\"/>" }
+    function transfer(time, from, to, taken) {
+      print "<transfer " at(time) " from=\"" from "\" to=\"" to "\" " taken "/>"
+    }
+    BEGIN {
+      print "<shipping-notice id=\"N\" invoice=\"I\">" > "notice.xml"
+      print "<pallet id=\"P\"><carton id=\"D\"/><carton id=\"C\">" > "notice.xml"
+      print "<repacking id=\"R\">"
+      for (i = 0; i < n; i++) { '"$shape"' }
+      print "</repacking>"
+      print "</carton></pallet></shipping-notice>" > "notice.xml"
+    }' > repacking.xml
+
+  rm -rf lists
+  code=0
+  timeout 60 "$PROGRAM" --out lists ./*.xml > printed 2>&1 || code=$?
+  [ "$code" = "$1" ] || { echo "$shape: exit code $code, not $1: $(head -3 printed)"; exit 1; }
+}
+
+# Takes how many printed lines should match, and the pattern.
+expect() {
+  found=$(grep -c "$2" printed || true)
+  [ "$found" = "$1" ] || { echo "$shape: $found lines have '$2', not $1"; exit 1; }
+}
+
+# Each SKU goes to a new carton of its own, at one instant.
+try 1 'item(goods("S" i, 3)); start("X" i); transfer(0, "C", "X" i, goods("S" i, 1))'
+expect "$n" '^Repacked: carton C .* holds 2 pieces .*(was 3)'
+expect "$n" '^Repacked: carton X.* holds 1 piece .*(was 0)'
+
+# Like items leave one at a time, and are written last first.
+try 1 'item(goods("S", 1)); transfer(n - 1 - i, "C", "D", goods("S", 1))'
+expect 2 '^Repacked'
+expect 1 '^Repacked: carton C .* holds 0 pieces'
+
+# One SKU passes through D under one invoice after another, which D's transfers leave out.
+try 1 'item(goods("S", 1, "I" i))
+  if (i % 2) transfer(i, "D", "C", goods("S", 1)); else transfer(i, "C", "D", goods("S", 1, "I" i))'
+expect 0 '^Repacked'
+expect "$n" '^SURPLUS: 1 piece .*carton C)'
+
+# One piece passes through every carton at one instant.
+try 1 'if (i == 0) item(goods("S", 1))
+  start("X" i); transfer(0, i + 1 < n ? "X" (i + 1) : "C", "X" i, goods("S", 1, "I"))'
+expect 2 '^Repacked'
+expect 1 '^Repacked: carton X0 .* holds 1 piece'
+
+# The largest quantity goes out many times, and all but one piece comes back.
+try 2 'if (i < n / 2) transfer(0, "C", "D", goods("S", "9223372036854775807", "I"))
+  else transfer(0, "D", "C", goods("S", "922337203685477580" (i + 1 < n ? 7 : 6), "I"))'
+expect 1 'repacking.xml:2: carton C lacks 1 piece of S '
+[ ! -e lists ]
