@@ -1,8 +1,11 @@
 // The cartons, received and new, with what each holds and the pallet that it's on now.
-import ./freight { Article, Carton, pieces_held, pieces_in }
+import ./freight { Article, Carton, Goods, pieces_held, pieces_in, pieces_of }
+import ./ledger as ledgers { Ledger }
 import ./refusal { Refusal, Source }
 import ./settling { Transfer }
-import ./tally { Recount }
+import ./tally { Recount, Tally }
+
+part proofs/dock
 
 pub data Move { at: Moment, carton: Text, from: Text, to: Text, source: Source }
 
@@ -34,14 +37,67 @@ pub fn Dock.carton_list(self) -> List<Carton> {
 
 // Returns the counts that changed, by carton.
 pub fn Dock.transfer(edit self, transfers: [Transfer]) -> Map<Text, List<Recount>> {
+  proved require pieces_in(@cartons.values()) <= Int.max_value()
+  claim never panics
+
+  spec ledger = Ledger { cartons: (old @cartons).values(), transfers }
+  claim succeeds == ledger.is_sound()
+
+  // No carton appears or disappears, and only its items change.
+  claim @cartons.keys() == (old @cartons).keys()
+  claim if succeeds {
+    every id, carton in old @cartons {
+      @cartons.get(id) is some(now)
+        and is_refilled(now, carton, ledger)
+        and ledger.changes(id, result.get(id) else [])
+    }
+  }
+
+  tallies = settling.settle(@cartons, transfers)
+  proof ledgers.began_with_own_items(ledger)
+  prove every id, carton in @cartons {
+    if not tallies.has(id) {
+      is_refilled(carton, carton, ledger) and ledger.changes(id, [])
+    }
+  } by {
+    unnamed_stays_shut(ledger, carton)
+  }
+
+  prove every _, carton in @cartons {
+    every article: Article { pieces_of(carton.items, article) <= Int.max_value() }
+  } by {
+    part_is_within_total(ledger.cartons, carton, article)
+  }
+
+  prove every id, _ in tallies { @cartons.has(id) }
+
   var recounts = Map<Text, List<Recount>>()
-  for id, held in settling.settle(@cartons, transfers) {
+  for id, held in tallies {
+    invariant @cartons.keys() == (old @cartons).keys()
+    invariant every key, carton in old @cartons {
+      if tallies.has(key) and not _rest.has(key) {
+        @cartons.get(key) is some(now)
+          and is_refilled(now, carton, ledger)
+          and ledger.changes(key, recounts.get(key) else [])
+      } else {
+        @cartons.get(key) == carton and not recounts.has(key)
+      }
+    }
+
     edit carton = @cartons[id]
+    spec began = carton
+    prove (old @cartons).get(id) == began and ledger.cartons.has(began) and began.id == id
     recounts[id] = held.recounts(carton.items)
+    prove ledger.changes(id, recounts.get(id) else [])
     carton.items = held.items()
+    prove ledger.leaves(began, carton.items)
   }
 
   recounts
+}
+
+pub spec fn is_refilled(now: Carton, began: Carton, ledger: Ledger) -> Bool {
+  now == Carton { ..began, items: now.items } and ledger.leaves(began, now.items)
 }
 
 // Applies the moves in the order given.

@@ -53,7 +53,7 @@ fn main() -> u8 {
     result == 3 or result == if report.is_all_clear(reconciled) { 0 } else { 1 }
   }
 
-  // **Exit code 0 means that every received carton is on a trailer.**
+  // **Exit code 0 means that every carton and every received piece is on a trailer.**
   claim every reconciliation.reconcile(received) returned reconciled {
     result != 0 or reconciled.has_shipped(received.cartons)
   }

@@ -3,6 +3,7 @@ import ./allocation
 import ./dock { Dock, last_pallet }
 import ./documents { InvoiceLine }
 import ./freight { Article, Carton, Pieces, pieces_held, pieces_in }
+import ./ledger { Ledger }
 import ./loading { EmptyPallet, Load }
 import ./packing { Heading, PackingLine, is_in_load, pieces_listed, pieces_loaded, pieces_marked }
 import ./paperwork { Paperwork }
@@ -28,24 +29,27 @@ pub fn reconcile(paperwork: Paperwork) -> Reconciliation {
   // **Paperwork is refused just when it contradicts itself.**
   claim succeeds == is_consistent(paperwork)
 
-  // **Every carton ends up on exactly one trailer, or remains at the dock,** with all of its goods,
-  // and on the pallet that it was last moved to.
+  // **Every carton, received or new, ends up on exactly one trailer, or remains at the dock.**
   claim if succeeds {
     every carton in paperwork.cartons {
-      result.loads.sum(load => {
-        load.cartons.count_of(Carton { ..carton, pallet: last_pallet(carton, paperwork.moves) })
-      }) == 1
+      result.loads.sum(load => load.cartons.count(loaded => loaded.id == carton.id)) == 1
     }
   }
 
-  // Nothing else is loaded.
+  // Nothing else is loaded. Each carton is on the pallet that it was last moved to, and **ends with
+  // what it began with, plus what was put in, less what was taken out.**
   claim if succeeds {
     every load in result.loads {
       every loaded in load.cartons {
-        any carton in paperwork.cartons {
-          loaded == Carton { ..carton, pallet: last_pallet(carton, paperwork.moves) }
-        }
+        any carton in paperwork.cartons { is_end_of(loaded, carton, paperwork) }
       }
+    }
+  }
+
+  // Just the counts that changed are reported.
+  claim if succeeds {
+    every carton in paperwork.cartons {
+      ledger_of(paperwork).changes(carton.id, result.recounts.get(carton.id) else [])
     }
   }
 
@@ -61,12 +65,13 @@ pub fn reconcile(paperwork: Paperwork) -> Reconciliation {
     every at, trailer in paperwork.trailers {
       every carton in paperwork.cartons {
         pallet = last_pallet(carton, paperwork.moves)
-        result.loads[at].cartons.has(Carton { ..carton, pallet }) == trailer.pallets.has(pallet)
+        result.loads[at].cartons.any(loaded => loaded.id == carton.id)
+          == trailer.pallets.has(pallet)
       }
     }
   }
 
-  // If nothing remains at the dock, every carton is on a trailer.
+  // If nothing remains at the dock, every carton and every piece is on a trailer.
   claim if succeeds and result.loads[paperwork.trailers.size].cartons.is_empty() {
     result.has_shipped(paperwork.cartons)
   }
@@ -184,16 +189,10 @@ pub fn reconcile(paperwork: Paperwork) -> Reconciliation {
     }
   }
 
-  var floor = Dock.receive(paperwork.cartons)
-  recounts = floor.transfer(paperwork.transfers)
-  floor.repack(paperwork.moves)
-  cartons = floor.carton_list()
-  prove cartons == paperwork.cartons.map(carton => Carton {
-    ..carton,
-    pallet: last_pallet(carton, paperwork.moves),
-  })
-
+  (cartons, recounts) = repacked(paperwork)
   loads = loading.load(cartons, paperwork.trailers)
+  proof each_is_loaded_once(loads, cartons, paperwork)
+  proof all_is_shipped(loads, paperwork.cartons)
 
   // The dock's load is last, so the trailers' goods are allocated first.
   lots = packing.lots_of(loads)
@@ -236,21 +235,75 @@ pub fn reconcile(paperwork: Paperwork) -> Reconciliation {
   }
 }
 
-// Whether each of these cartons is on a trailer, with all of its goods.
-pub spec fn Reconciliation.has_shipped(self, cartons: [Carton]) -> Bool {
-  every carton in cartons {
-    any load in @loads {
-      load.place is :trailer(_)
-        and any loaded in load.cartons { loaded.id == carton.id and loaded.items == carton.items }
+// Returns the cartons as they end up, and the counts that changed in each.
+fn repacked(paperwork: Paperwork) -> (List<Carton>, Map<Text, List<Recount>>) {
+  proved require pieces_in(paperwork.cartons) <= Int.max_value()
+  claim never panics
+  claim terminates
+  claim succeeds == can_repack(paperwork)
+  claim if succeeds { are_ends(result.0, paperwork) }
+  claim if succeeds {
+    every carton in paperwork.cartons {
+      ledger_of(paperwork).changes(carton.id, result.1.get(carton.id) else [])
     }
   }
+
+  // **Repacking never changes the number of pieces of any article.**
+  claim if succeeds { pieces_in(result.0) == pieces_in(paperwork.cartons) }
+  claim if succeeds {
+    every article: Article {
+      pieces_held(result.0, article) == pieces_held(paperwork.cartons, article)
+    }
+  }
+
+  // Transfers take no notice of pallets, or moves of items, so they needn't be interleaved.
+  var floor = Dock.receive(paperwork.cartons)
+  recounts = floor.transfer(paperwork.transfers)
+  spec refilled = floor.cartons.values()
+  prove dock.are_refilled(refilled, ledger_of(paperwork))
+  proof dock.refilling_keeps_pieces(refilled, ledger_of(paperwork))
+  proof dock.moves_ignore_items(refilled, ledger_of(paperwork), paperwork.moves)
+  floor.repack(paperwork.moves)
+  cartons = floor.carton_list()
+  prove cartons
+    == refilled.map(carton => Carton { ..carton, pallet: last_pallet(carton, paperwork.moves) })
+
+  (cartons, recounts)
+}
+
+spec fn ledger_of(paperwork: Paperwork) -> Ledger {
+  Ledger { cartons: paperwork.cartons, transfers: paperwork.transfers }
+}
+
+spec fn is_end_of(loaded: Carton, carton: Carton, paperwork: Paperwork) -> Bool {
+  loaded == Carton { ..carton, pallet: last_pallet(carton, paperwork.moves), items: loaded.items }
+    and ledger_of(paperwork).leaves(carton, loaded.items)
+}
+
+// Whether each of these cartons is on a trailer, and so are all the pieces that they began with.
+pub spec fn Reconciliation.has_shipped(self, cartons: [Carton]) -> Bool {
+  are_on_trailers(cartons, @loads)
+}
+
+spec fn are_on_trailers(cartons: [Carton], loads: [Load]) -> Bool {
+  opaque
+  shipped = loads.filter(load => load.place is :trailer(_))
+  cartons.all(carton => shipped.any(load => load.cartons.any(loaded => loaded.id == carton.id)))
+    and every article: Article {
+      shipped.sum(load => pieces_held(load.cartons, article)) == pieces_held(cartons, article)
+    }
 }
 
 pub spec fn is_consistent(paperwork: Paperwork) -> Bool {
+  can_repack(paperwork) and loading.list_pallets_once(paperwork.trailers)
+}
+
+spec fn can_repack(paperwork: Paperwork) -> Bool {
+  opaque
   paperwork.cartons.all_distinct(carton => carton.id)
+    and ledger_of(paperwork).is_sound()
     and dock.can_follow(paperwork.cartons, paperwork.moves)
     and dock.none_is_early(paperwork.cartons, paperwork.moves)
-    and loading.list_pallets_once(paperwork.trailers)
 }
 
 spec fn is_truthful(heading: Heading, lines: [InvoiceLine]) -> Bool {

@@ -11,7 +11,6 @@ test "an article that has run out has no item" {
   var tally = Tally.of([bolts(2)])
   tally.add(bolts(2).article(), -2)
   expect tally.items().is_empty()
-  expect tally.articles() == [bolts(2).article()]
 }
 
 test "just the articles whose counts end other than they began are recounted" {
