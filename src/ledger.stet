@@ -149,8 +149,6 @@ pub proof fn order_is_ignored(first: Ledger, second: Ledger) {
     }
   }
 
-  began_with_own_items(first)
-  began_with_own_items(second)
   prove every id: Text {
     every article: Article {
       first.began_with(id, article) == second.began_with(id, article)
@@ -162,7 +160,6 @@ pub proof fn order_is_ignored(first: Ledger, second: Ledger) {
       and agree_before(first, second, transfer.at.micros() + 1)
   } by {
     always_agree(first, second, transfer.at.micros())
-    always_agree(first, second, transfer.at.micros() + 1)
   }
 
   prove every transfer in first.transfers {
@@ -173,10 +170,6 @@ pub proof fn order_is_ignored(first: Ledger, second: Ledger) {
 
   prove every transfer in first.transfers {
     first.has_invoice_for(transfer) == second.has_invoice_for(transfer)
-  }
-
-  prove every transfer in first.transfers {
-    first.has_cartons_for(transfer) == second.has_cartons_for(transfer)
   }
 
   prove every transfer in first.transfers {

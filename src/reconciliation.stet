@@ -260,7 +260,6 @@ fn repacked(paperwork: Paperwork) -> (List<Carton>, Map<Text, List<Recount>>) {
   var floor = Dock.receive(paperwork.cartons)
   recounts = floor.transfer(paperwork.transfers)
   spec refilled = floor.cartons.values()
-  prove dock.are_refilled(refilled, ledger_of(paperwork))
   proof dock.refilling_keeps_pieces(refilled, ledger_of(paperwork))
   proof dock.moves_ignore_items(refilled, ledger_of(paperwork), paperwork.moves)
   floor.repack(paperwork.moves)

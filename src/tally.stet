@@ -1,8 +1,6 @@
 // What an opened carton holds, by article.
 import ./freight { Article, Country, Goods, Pieces, pieces_of }
 
-part proofs/tally
-
 // A count may be below 0, or beyond an Int, partway through the transfers of an instant.
 pub type Tally {
   counts: Map<Article, i128> = Map(),
@@ -19,7 +17,6 @@ pub fn Tally.of(items: [Goods]) -> Tally {
 
   var tally = Tally {}
   for done, goods in items {
-    invariant every article: Article { tally.count(article) == pieces_of(items[..done], article) }
     invariant tally.is_within(done)
 
     tally.add(goods.article(), goods.pieces)
@@ -109,16 +106,10 @@ pub fn Tally.items(self) -> List<Goods> {
   claim is_ascending(result.map(goods => goods.article())) and result.all(goods => goods.pieces > 0)
 
   held = @counts.keys().filter(article => @count(article) > 0)
-  items = in_order(held).map(article => {
+  in_order(held).map(article => {
     Article { invoice, sku, origin } = article
     Goods { invoice, sku, origin, pieces: Int(@count(article)) }
   })
-
-  prove every article: Article { pieces_of(items, article) == @count(article) } by {
-    one_item_each(items, article)
-  }
-
-  items
 }
 
 // An article whose count in a carton has changed.

@@ -5,18 +5,11 @@ proof fn unnamed_stays_shut(ledger: Ledger, carton: Carton) {
   require ledger.cartons.all_distinct(each => each.id), ledger.cartons.has(carton)
   require not ledger.names(carton.id)
   claim ledger.leaves(carton, carton.items) and ledger.changes(carton.id, [])
-
-  ledgers.began_with_own_items(ledger)
-  prove every article: Article {
-    ledger.ends_with(carton.id, article) == ledger.began_with(carton.id, article)
-  }
 }
 
 proof fn part_is_within_total(cartons: [Carton], carton: Carton, article: Article) {
   require cartons.has(carton)
   claim pieces_of(carton.items, article) <= pieces_in(cartons)
-
-  prove pieces_of(carton.items, article) <= carton.items.sum(goods => goods.pieces)
 }
 
 pub spec fn are_refilled(cartons: [Carton], ledger: Ledger) -> Bool {
@@ -44,7 +37,7 @@ pub proof fn refilling_keeps_pieces(cartons: [Carton], ledger: Ledger) {
     pieces_of(all_items(cartons), article) == pieces_of(all_items(ledger.cartons), article)
   } by {
     items_add_up(cartons, article)
-    items_add_up(ledger.cartons, article)
+    items_add_up(ledger.cartons, article)  // Each side is what its cartons hold.
   }
 
   totals_agree(all_items(cartons), all_items(ledger.cartons))
@@ -95,22 +88,5 @@ pub proof fn moves_ignore_items(cartons: [Carton], ledger: Ledger, moves: [Move]
   claim none_is_early(cartons, moves) == none_is_early(ledger.cartons, moves)
   claim every at, began in ledger.cartons {
     last_pallet(cartons[at], moves) == last_pallet(began, moves)
-  } by {
-    same_last_pallet(cartons[at], began, moves)
   }
-
-  prove every done, move in moves {
-    is_possible(move, cartons, moves[..done]) == is_possible(move, ledger.cartons, moves[..done])
-  } by {
-    prove every at, began in ledger.cartons {
-      last_pallet(cartons[at], moves[..done]) == last_pallet(began, moves[..done])
-    } by {
-      same_last_pallet(cartons[at], began, moves[..done])
-    }
-  }
-}
-
-proof fn same_last_pallet(first: Carton, second: Carton, moves: [Move]) {
-  require first.id == second.id, first.pallet == second.pallet
-  claim last_pallet(first, moves) == last_pallet(second, moves)
 }

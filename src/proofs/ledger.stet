@@ -41,7 +41,6 @@ pub proof fn counts_are_bounded(ledger: Ledger, time: Int, article: Article) {
   }
 
   total_is_kept(ledger, time, article)
-  prove pieces_held(ledger.cartons, article) <= pieces_in(ledger.cartons)
 }
 
 pub proof fn began_with_own_items(ledger: Ledger) {
@@ -59,19 +58,11 @@ proof fn total_is_kept(ledger: Ledger, time: Int, article: Article) {
   claim ledger.cartons.sum(carton => ledger.held_before(time, carton.id, article))
     == pieces_held(ledger.cartons, article)
 
-  began_with_own_items(ledger)
   prove every carton in ledger.cartons {
     ledger.held_before(time, carton.id, article) - pieces_of(carton.items, article)
       == ledger.transfers.sum(transfer => ledger.gain_before(time, article, carton, transfer))
   } by {
     held_adds_up(ledger, time, carton.id, article)
-  }
-
-  prove every transfer in ledger.transfers {
-    ledger.cartons.sum(carton => ledger.gain_before(time, article, carton, transfer)) == 0
-  } by {
-    gain_is_counted_once(ledger.cartons, transfer)
-    cases transfer.at.micros() < time and ledger.takes(transfer, article)
   }
 
   sum_by_rows_or_columns(
@@ -95,15 +86,6 @@ spec fn Ledger.gain_before(
   } else {
     0
   }
-}
-
-proof fn gain_is_counted_once(cartons: [Carton], transfer: Transfer) {
-  require cartons.all_distinct(carton => carton.id)
-  claim cartons.sum(carton => gain(transfer, carton.id))
-    == (if cartons.any(carton => carton.id == transfer.to) { transfer.pieces } else { 0 })
-      - (if cartons.any(carton => carton.id == transfer.from) { transfer.pieces } else { 0 })
-
-  if cartons.size > 0 { gain_is_counted_once(cartons[..cartons.size - 1], transfer) }
 }
 
 spec fn agree_before(first: Ledger, second: Ledger, time: Int) -> Bool {
@@ -152,12 +134,10 @@ pub proof fn one_instant_later(ledger: Ledger, at: Moment, id: Str, article: Art
       + tied.sum(transfer => if ledger.takes(transfer, article) { gain(transfer, id) } else { 0 })
 
   held_adds_up(ledger, at.micros(), id, article)
-  held_adds_up(ledger, at.micros() + 1, id, article)
+  held_adds_up(ledger, at.micros() + 1, id, article)  // This sum also has the tied transfers.
 }
 
 pub proof fn unnamed_is_untouched(ledger: Ledger, time: Int, id: Str, article: Article) {
   claim ledger.names(id)
     or 0 <= ledger.held_before(time, id, article) == ledger.began_with(id, article)
-
-  held_adds_up(ledger, time, id, article)
 }

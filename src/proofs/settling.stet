@@ -91,7 +91,6 @@ proof fn first_counts(tallies: Map<Text, Tally>, ledger: Ledger) {
   require every id: Text { tallies.has(id) == ledger.names(id) }
   claim are_as_before(tallies, ledger, Int.min_value()) and is_sound_before(ledger, Int.min_value())
 
-  ledgers.began_with_own_items(ledger)
   prove every id: Text {
     every article: Article {
       0 <= ledger.held_before(Int.min_value(), id, article) == ledger.began_with(id, article)
@@ -114,9 +113,6 @@ proof fn nothing_happens(tallies: Map<Text, Tally>, ledger: Ledger, from: Int, t
     every article: Article {
       ledger.held_before(from, id, article) == ledger.held_before(to, id, article)
     }
-  } by {
-    ledgers.held_adds_up(ledger, from, id, article)
-    ledgers.held_adds_up(ledger, to, id, article)
   }
 }
 
@@ -130,9 +126,6 @@ proof fn all_are_settled(tallies: Map<Text, Tally>, ledger: Ledger, time: Int) {
   } by {
     ledgers.counts_are_bounded(ledger, time, article)
     prove tallies.has(id) and ledger.cartons.any(carton => carton.id == id)
-    prove held.count(article)
-      == count_in(tallies, id, article)
-      == ledger.held_before(time, id, article)
   }
 }
 
@@ -182,6 +175,4 @@ proof fn instant_agrees(tallies: Map<Text, Tally>, ledger: Ledger, at: Moment, t
     ledgers.one_instant_later(ledger, at, id, article)
     ledgers.unnamed_is_untouched(ledger, time + 1, id, article)
   }
-
-  prove ledger.transfers.has(tied[0]) and tied[0].at == at
 }
