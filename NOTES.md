@@ -1,7 +1,11 @@
 # Notes
 
 ## Open questions
-None.
+- **Should a run end with "Nothing is flagged." and exit code 0 if only held cartons stay behind?**
+  A held pallet has no LEFT AT THE DOCK flag, but rule 7 says that those mean everything is on a
+  trailer, and the ticket for holds doesn't change it. So rule 7 is kept: just such a run ends with
+  one ON HOLD flag, and exits with 1. Saying yes would mean changing rule 7, and anything that takes
+  exit code 0 for an empty dock.
 
 ## Rules that must always hold
 1. Every carton, received or new, ends up on exactly one trailer, or remains at the dock.
@@ -16,7 +20,11 @@ None.
 7. "Nothing is flagged." and exit code 0 mean that every carton and every received piece is on a
    trailer.
 8. Neither a run's acceptance nor any list depends on what the repacking records are called, so long
-   as their ids differ, or on the order in which their moves, transfers and new cartons are written.
+   as their ids differ, or on the order in which their moves, transfers, new cartons and holds are
+   written.
+9. A held pallet is never on a trailer's packing list.
+10. An accepted hold changes no packing list, and never hides a shortage, a surplus or an origin
+    mismatch.
 
 ## Other rules
 - The documents are in the four XML formats that README.md gives. An unknown element or attribute is
@@ -45,6 +53,11 @@ None.
 - If a carton would go below 0, the refusal gives all that it lacks of that article at that instant,
   at the first transfer that takes any, by record id and then as written.
 - A new carton with a received carton's id is refused at the `<new-carton>`.
+- A held pallet with only empty cartons still keeps a run from exit code 0. One with no cartons
+  doesn't.
+- Holds are checked after all else. A pallet that's held twice is refused at the later hold, by record
+  id and then as written. That comes before any held pallet that a trailer lists, of which the first
+  is reported, by trailer id and then as listed.
 - These are refused if they appear twice: a document's id within its kind, a carton or a pallet among
   all the notices, a pallet among all the trailer lists, a line's number within its invoice, and a
   pack's SKU and unit within its document.
