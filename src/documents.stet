@@ -1,6 +1,7 @@
 // Reads the four kinds of document, whose formats README.md gives.
 import ./dock { Move }
 import ./freight { Carton, Goods }
+import ./holding { Hold }
 import ./loading { Trailer }
 import ./node { Node }
 import ./pack_sizes { PackSizes }
@@ -34,6 +35,7 @@ pub data Repacking {
   new_cartons: List<Carton> = [],
   moves: List<Move> = [],
   transfers: List<Transfer> = [],
+  holds: List<Hold> = [],
 }
 
 pub fn read(file: Str, bytes: [u8]) -> Document {
@@ -110,12 +112,13 @@ fn read_goods(node: Node, invoice: Str, sizes: PackSizes, least: Size) -> Goods 
 }
 
 fn read_repacking(repacking: Node) -> Repacking {
-  repacking.allow(["id"], children: ["pack", "new-carton", "move", "transfer"])
+  repacking.allow(["id"], children: ["pack", "new-carton", "move", "transfer", "hold"])
   sizes = PackSizes.read(repacking)
   Repacking {
     new_cartons: repacking.children("new-carton").map(read_new_carton),
     moves: repacking.children("move").map(read_move),
     transfers: repacking.children("transfer").map(transfer => read_transfer(transfer, sizes)),
+    holds: repacking.children("hold").map(read_hold),
   }
 }
 
@@ -155,6 +158,11 @@ fn read_transfer(transfer: Node, sizes: PackSizes) -> Transfer {
     pieces: sizes.convert(transfer, sku, quantity, transfer.text("unit")),
     source: transfer.source(),
   }
+}
+
+fn read_hold(hold: Node) -> Hold {
+  hold.allow(["pallet", "reason"])
+  Hold { pallet: hold.text("pallet"), reason: hold.text("reason"), source: hold.source() }
 }
 
 fn read_trailer(trailer: Node) -> Trailer {

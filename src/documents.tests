@@ -85,6 +85,16 @@ test "a transfer uses its own record's packs, and may leave out its invoice" {
     .starts_with("1: quantity has to be a whole number from 1")
 }
 
+test "a hold's pallet and reason are read like any other value" {
+  record = "<repacking id='R1'><hold pallet=' P1 ' reason=' wet &amp; torn '/></repacking>"
+  expect contents_of(record) == :repacking(Repacking {
+    holds: [Hold { pallet: "P1", reason: "wet & torn", source: on_line(1) }],
+  })
+
+  expect why_refused(record.replace("wet &amp; torn", "")) == "1: reason is blank"
+  expect why_refused(record.replace("&amp;", "&#10;")) == "1: reason has a control character"
+}
+
 test "a trailer lists pallets" {
   expect contents_of("<trailer id='T1'><pallet id='P2'/><pallet id='P1'/></trailer>")
     == :trailer(Trailer { id: "T1", pallets: ["P2", "P1"], source: on_line(1) })
@@ -133,6 +143,7 @@ fn paths() -> List<List<Text>> {
     ["repacking id='R1'", "move at='2027-01-07T08:00:00Z' carton='C1' from='P1' to='P2'"],
     ["repacking id='R1'", "new-carton at='2027-01-07T08:00:00Z' id='X1' pallet='P1'"],
     ["repacking id='R1'", "transfer at='2027-01-07T08:00:00Z' from='C1' to='X1' {goods}"],
+    ["repacking id='R1'", "hold pallet='P1' reason='damaged'"],
     ["repacking id='R1'", pack],
     ["trailer id='T1'", "pallet id='P1'"],
   ]

@@ -83,6 +83,8 @@ fn transfer(from: Str, to: Str, taken: Str, time: Str = "14:00:00Z") -> Text {
   "<transfer at='2027-01-07T{time}' from='{from}' to='{to}' {taken}/>"
 }
 
+fn hold(id: Str, reason: Str = "customs exam") -> Text { "<hold pallet='{id}' reason='{reason}'/>" }
+
 fn invoice_for(id: Str, billed: [Text]) -> Text {
   lines = List.filled_by(billed.size, at => "<line number='{at + 1}' {billed[at]}/>")
   "<invoice id='{id}'>{lines.join("")}</invoice>"
@@ -419,6 +421,55 @@ test "a transfer that breaks a rule is refused at its line" with scenarios {
     expect run_command("--out lists notice SHIFT-1")
       == CommandResult { exit_code: 2, stderr: "loadmatch: SHIFT-1:3: {message}\n" }
     expect read_file("lists/report.txt") is none
+  })
+}
+
+// The invoice matches, and t1 takes only P1.
+fn write_two_pallets() {
+  write_freight([pallet("P1", bolts("C1", 10)), pallet("P2", bolts("C2", 5))], invoiced: 15)
+}
+
+test "a pallet can't be held twice, in one record or in two" with scenarios {
+  (early, late, second) = each<(List<Text>, List<Text>, Str)>(
+    ([hold("P2")], [hold("P2")], "SHIFT-2:2"),
+    ([hold("P2"), hold("P7"), hold(" P2 ", "damaged")], [], "SHIFT-1:4"),
+  )
+  with_tool(() => {
+    write_two_pallets()
+    write_record("SHIFT-1", early)
+    write_record("SHIFT-2", late)
+    expect run_command("--out lists notice invoice SHIFT-2 SHIFT-1 t1") == CommandResult {
+      exit_code: 2,
+      stderr: "loadmatch: {second}: a hold on pallet P2 already appears at SHIFT-1:2\n",
+    }
+
+    expect read_file("lists/report.txt") is none
+  })
+}
+
+test "a trailer can't list a held pallet, even one with no cartons" with scenarios {
+  id = each("P2", "P9")
+  with_tool(() => {
+    write_two_pallets()
+    write_record("SHIFT-1", [hold("P7", "damaged"), hold(id)])
+    write_trailer(["P1", id])
+    expect run_command("--out lists notice invoice SHIFT-1 t1") == CommandResult {
+      exit_code: 2,
+      stderr: "loadmatch: SHIFT-1:3: pallet {id} is held, but trailer T1 lists it\n",
+    }
+
+    expect read_file("lists/report.txt") is none
+  })
+}
+
+test "a hold needs a reason" with scenarios {
+  with_tool(() => {
+    write_two_pallets()
+    write_record("SHIFT-1", [hold("P7", "damaged"), "<hold pallet='P2'/>"])
+    expect run_command("--out lists notice invoice SHIFT-1 t1") == CommandResult {
+      exit_code: 2,
+      stderr: "loadmatch: SHIFT-1:3: <hold> needs the attribute reason\n",
+    }
   })
 }
 

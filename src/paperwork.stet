@@ -2,6 +2,7 @@
 import ./dock { Move }
 import ./documents { Document, InvoiceLine, Pallet }
 import ./freight { Carton, pieces_in }
+import ./holding { Hold }
 import ./loading { Trailer }
 import ./refusal { Refusal, Source }
 import ./settling { Transfer }
@@ -16,6 +17,7 @@ pub data Paperwork {
   lines: List<InvoiceLine> = [],
   moves: List<Move> = [],
   transfers: List<Transfer> = [],
+  holds: List<Hold> = [],
   trailers: List<Trailer> = [],
 }
 
@@ -100,6 +102,7 @@ fn Paperwork.joined(take documents: List<Document>) -> Paperwork {
         paperwork.cartons.append(record.new_cartons)
         paperwork.moves.append(record.moves)
         paperwork.transfers.append(record.transfers)
+        paperwork.holds.append(record.holds)
       }
       :trailer(trailer) => paperwork.trailers.push(trailer)
     }

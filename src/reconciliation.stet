@@ -3,6 +3,7 @@ import ./allocation
 import ./dock { Dock, last_pallet }
 import ./documents { InvoiceLine }
 import ./freight { Article, Carton, Pieces, pieces_held, pieces_in }
+import ./holding
 import ./ledger { Ledger }
 import ./loading { EmptyPallet, Load }
 import ./packing { Heading, PackingLine, is_in_load, pieces_listed, pieces_loaded, pieces_marked }
@@ -191,6 +192,7 @@ pub fn reconcile(paperwork: Paperwork) -> Reconciliation {
 
   (cartons, recounts) = repacked(paperwork)
   loads = loading.load(cartons, paperwork.trailers)
+  holding.check(paperwork.holds, paperwork.trailers)
   proof each_is_loaded_once(loads, cartons, paperwork)
   proof all_is_shipped(loads, paperwork.cartons)
 
@@ -294,7 +296,9 @@ spec fn are_on_trailers(cartons: [Carton], loads: [Load]) -> Bool {
 }
 
 pub spec fn is_consistent(paperwork: Paperwork) -> Bool {
-  can_repack(paperwork) and loading.list_pallets_once(paperwork.trailers)
+  can_repack(paperwork)
+    and loading.list_pallets_once(paperwork.trailers)
+    and holding.can_hold(paperwork.holds, paperwork.trailers)
 }
 
 spec fn can_repack(paperwork: Paperwork) -> Bool {
