@@ -1,4 +1,5 @@
 // Pallets that are kept at the dock on purpose.
+import ./freight { Carton }
 import ./loading { Trailer }
 import ./refusal { Refusal, Source }
 
@@ -30,4 +31,15 @@ pub fn check(holds: [Hold], trailers: [Trailer]) {
       fail Refusal { source, message: "pallet {pallet} is held, but trailer {trailer.id} lists it" }
     }
   }
+}
+
+pub data HeldPallet { id: Text, reason: Text, cartons: List<Carton> }
+
+// Returns each held pallet, in the order of the ids, even if none of the cartons is on it.
+pub fn held_pallets(cartons: [Carton], holds: [Hold]) -> List<HeldPallet> {
+  ids = Set.of(holds.map(hold => hold.pallet))
+  on_pallet = cartons.filter(carton => ids.has(carton.pallet)).group_by(carton => carton.pallet)
+  holds.sorted_by(hold => hold.pallet[..]).map(hold => {
+    HeldPallet { id: hold.pallet, reason: hold.reason, cartons: on_pallet.get(hold.pallet) else [] }
+  })
 }

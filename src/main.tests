@@ -429,6 +429,131 @@ fn write_two_pallets() {
   write_freight([pallet("P1", bolts("C1", 10)), pallet("P2", bolts("C2", 5))], invoiced: 15)
 }
 
+test "a held pallet follows the repacked cartons, and its surplus is still flagged" with scenarios {
+  printed = """
+    Trailer T1: 1 pallet, 1 carton, 10 pieces
+    At the dock: 1 pallet, 1 carton, 2 pieces
+    Repacked: carton C1 (trailer T1) now holds 10 pieces of BOLT from MX for invoice INV-1 (was 12)
+    Repacked: carton X1 (the dock) now holds 2 pieces of BOLT from MX for invoice INV-1 (was 0)
+    Held: pallet HOLD stays at the dock with 1 carton, 2 pieces (return to supplier)
+
+    SURPLUS: 2 pieces of BOLT from MX, beyond invoice INV-1 (the dock, carton X1)
+
+    """
+  with_tool(() => {
+    write_freight([pallet("P1", bolts("C1", 12))], invoiced: 10)
+    write_record("SHIFT-1", [
+      new_carton("X1", "HOLD"),
+      transfer("C1", "X1", goods(2), "14:05:00Z"),
+      hold("HOLD", "return to supplier"),
+    ])
+    expect run_command("--out lists notice invoice SHIFT-1 t1")
+      == CommandResult { exit_code: 1, stdout: printed }
+  })
+}
+
+test "held pallets go by id as text, and a forgotten one is still flagged" with scenarios {
+  pallets = [
+    pallet("P1", bolts("C1", 10)),
+    pallet("P2", bolts("C2", 700) + bolts("C3", 500)),
+    pallet("P3", bolts("C4", 40)),
+    pallet("P10", bolts("C5", 1)),
+  ]
+  printed = """
+    Trailer T1: 1 pallet, 1 carton, 10 pieces
+    At the dock: 3 pallets, 4 cartons, 1,241 pieces
+    Held: pallet P10 stays at the dock with 1 carton, 1 piece (wet & torn)
+    Held: pallet P2 stays at the dock with 2 cartons, 1,200 pieces (customs exam)
+
+    LEFT AT THE DOCK: pallet P3 is on no trailer list, and holds 1 carton, 40 pieces
+
+    """
+  with_tool(() => {
+    write_freight(pallets, invoiced: 1251)
+    write_record("SHIFT-1", [hold("P2")])
+    write_record("SHIFT-2", [hold(" P10 ", " wet &amp; torn ")])
+    expect run_command("--out lists notice invoice SHIFT-1 SHIFT-2 t1")
+      == CommandResult { exit_code: 1, stdout: printed }
+  })
+}
+
+test "a hold covers what's on its pallet at the end, and hides no flag" with scenarios {
+  printed = """
+    Trailer T1: 1 pallet, 1 carton, 20 pieces
+    At the dock: 1 pallet, 2 cartons, 11 pieces
+    Held: pallet P2 stays at the dock with 2 cartons, 11 pieces (check origin)
+
+    SHORTAGE: 3 pieces of BOLT from MX didn't arrive, of 10 on invoice INV-1 line 2
+    ORIGIN MISMATCH: 4 pieces of HINGE from CN, where invoice INV-1 line 1 declares MX (the dock, carton C1)
+
+    """
+  with_tool(() => {
+    write_notice([
+      pallet("P1", carton_of("C1", [goods(4, "HINGE", "CN")])),
+      pallet("P2", carton_of("C2", [goods(20, "HINGE")]) + bolts("C3", 7)),
+    ])
+    write_file("invoice", invoice_for("INV-1", [goods(24, "HINGE"), goods(10)]))
+    write_record("SHIFT-1", [
+      hold("P2", "check origin"),
+      move("C2", "P2", "P1"),
+      move("C1", "P1", "P2", "14:05:00Z"),
+    ])
+    expect run_command("--out lists notice invoice SHIFT-1 t1")
+      == CommandResult { exit_code: 1, stdout: printed }
+  })
+}
+
+test "a hold on a mistyped pallet gets its line, and the real one is flagged" with scenarios {
+  printed = """
+    Trailer T1: 1 pallet, 1 carton, 10 pieces
+    At the dock: 1 pallet, 1 carton, 5 pieces
+    Held: pallet p2 stays at the dock with 0 cartons, 0 pieces (customs exam)
+
+    LEFT AT THE DOCK: pallet P2 is on no trailer list, and holds 1 carton, 5 pieces
+
+    """
+  with_tool(() => {
+    write_two_pallets()
+    write_record("SHIFT-1", [hold("p2")])
+    expect run_command("--out lists notice invoice SHIFT-1 t1")
+      == CommandResult { exit_code: 1, stdout: printed }
+  })
+}
+
+test "a held pallet that was emptied leaves nothing to flag" with scenarios {
+  printed = """
+    Trailer T1: 1 pallet, 2 cartons, 15 pieces
+    At the dock: 0 pallets, 0 cartons, 0 pieces
+    Held: pallet P2 stays at the dock with 0 cartons, 0 pieces (broken boards)
+
+    Nothing is flagged.
+
+    """
+  with_tool(() => {
+    write_two_pallets()
+    write_record("SHIFT-1", [move("C2", "P2", "P1"), hold("P2", "broken boards")])
+    expect run_command("--out lists notice invoice SHIFT-1 t1") == CommandResult { stdout: printed }
+  })
+}
+
+test "a held carton, even an empty one, keeps a run from exit code 0" with scenarios {
+  (carton, pieces) = each((bolts("C2", 5), 5), (carton_of("C2", []), 0))
+  printed = """
+    Trailer T1: 1 pallet, 1 carton, 10 pieces
+    At the dock: 1 pallet, 1 carton, {pieces} pieces
+    Held: pallet P2 stays at the dock with 1 carton, {pieces} pieces (customs exam)
+
+    ON HOLD: only held cartons stay at the dock, and nothing else needs attention
+
+    """
+  with_tool(() => {
+    write_freight([pallet("P1", bolts("C1", 10)), pallet("P2", carton)], invoiced: 10 + pieces)
+    write_record("SHIFT-1", [hold("P2")])
+    expect run_command("--out lists notice invoice SHIFT-1 t1")
+      == CommandResult { exit_code: 1, stdout: printed }
+  })
+}
+
 test "a pallet can't be held twice, in one record or in two" with scenarios {
   (early, late, second) = each<(List<Text>, List<Text>, Str)>(
     ([hold("P2")], [hold("P2")], "SHIFT-2:2"),

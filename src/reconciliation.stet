@@ -3,7 +3,7 @@ import ./allocation
 import ./dock { Dock, last_pallet }
 import ./documents { InvoiceLine }
 import ./freight { Article, Carton, Pieces, pieces_held, pieces_in }
-import ./holding
+import ./holding { HeldPallet }
 import ./ledger { Ledger }
 import ./loading { EmptyPallet, Load }
 import ./packing { Heading, PackingLine, is_in_load, pieces_listed, pieces_loaded, pieces_marked }
@@ -18,6 +18,7 @@ pub data Reconciliation {
   invoice_lines: List<InvoiceLine>,
   shortages: List<Pieces>,  // for each invoice line
   empty_pallets: List<EmptyPallet>,
+  held_pallets: List<HeldPallet>,
   recounts: Map<Text, List<Recount>>,  // by carton
 }
 
@@ -233,6 +234,7 @@ pub fn reconcile(paperwork: Paperwork) -> Reconciliation {
     invoice_lines: paperwork.lines,
     shortages: allocated.shortages,
     empty_pallets: loading.empty_pallets(cartons, paperwork.trailers),
+    held_pallets: holding.held_pallets(cartons, paperwork.holds),
     recounts,
   }
 }

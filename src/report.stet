@@ -20,10 +20,17 @@ pub fn Report.of(reconciled: Reconciliation) -> Report {
   }
 
   text.add(repacked(reconciled))
-  flags = shortages(reconciled)
+  text.add(held(reconciled))
+  var flags = shortages(reconciled)
     + flagged_goods(reconciled)
     + empty_pallets(reconciled)
     + pallets_left(reconciled)
+
+  // Exit code 0 promises an empty dock, whatever is held. That's rule 7 in NOTES.md.
+  if flags.is_empty() and has_cartons_at_dock(reconciled) {
+    flags.push("ON HOLD: only held cartons stay at the dock, and nothing else needs attention")
+  }
+
   text.add(if flags.is_empty() { "\nNothing is flagged.\n" } else { "\n{flags.join("\n")}\n" })
   Report { text, has_flags: not flags.is_empty() }
 }
@@ -33,6 +40,10 @@ pub spec fn is_all_clear(reconciled: Reconciliation) -> Bool {
     and reconciled.packing_lines.all(line => line.heading.outcome is :invoiced(_))
     and reconciled.empty_pallets.is_empty()
     and reconciled.loads.all(load => load.place != :dock or load.cartons.is_empty())
+}
+
+fn has_cartons_at_dock(reconciled: Reconciliation) -> Bool {
+  reconciled.loads.any(load => load.place == :dock and not load.cartons.is_empty())
 }
 
 // The lines that say which cartons need new labels.
@@ -53,6 +64,15 @@ fn repacked(reconciled: Reconciliation) -> Text {
 
   lines.sort_by(((carton, _)) => carton)
   lines.map(((_, line)) => line).join("")
+}
+
+fn held(reconciled: Reconciliation) -> Text {
+  lines = reconciled.held_pallets.map(pallet => {
+    contents = packing_list.contents(pallet.cartons)
+    "Held: pallet {pallet.id} stays at the dock with {contents} ({pallet.reason})\n"
+  })
+
+  lines.join("")
 }
 
 fn shortages(reconciled: Reconciliation) -> List<Text> {
@@ -108,13 +128,19 @@ fn empty_pallets(reconciled: Reconciliation) -> List<Text> {
 }
 
 fn pallets_left(reconciled: Reconciliation) -> List<Text> {
-  claim result.is_empty()
-    == reconciled.loads.all(load => load.place != :dock or load.cartons.is_empty())
+  // There's no flag just when every carton at the dock is on a held pallet.
+  claim result.is_empty() == every load in reconciled.loads {
+    load.place != :dock or every carton in load.cartons {
+      reconciled.held_pallets.any(pallet => pallet.id == carton.pallet)
+    }
+  }
 
+  held_ids = Set.of(reconciled.held_pallets.map(pallet => pallet.id))
   var flags = List<Text>()
   for load in reconciled.loads {
     if load.place != :dock { continue }
     for pallet in loading.by_pallet(load.cartons) {
+      if held_ids.has(pallet.id) { continue }
       holds = packing_list.contents(pallet.cartons)
       flags.push("LEFT AT THE DOCK: pallet {pallet.id} is on no trailer list, and holds {holds}")
     }
