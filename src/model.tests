@@ -8,7 +8,8 @@ import ./reconciliation
 import ./report { Report }
 import ./rework_model { Contradiction }
 import ./worlds {
-  Article, Destination, Invoice, Minute, Move, Notice, Origin, Pallet, Rework, World, invoice_box,
+  Article, Destination, Hold, Invoice, Minute, Move, Notice, Origin, Pallet, Rework, World,
+  invoice_box,
 }
 
 // What became of a piece. A mismatched one has the origin that its line declares.
@@ -34,7 +35,7 @@ data Placed {
 }
 
 // How the day ends.
-data Model { cartons: List<Placed>, pieces: List<Piece>, unfilled: List<Slot> }
+data Model { cartons: List<Placed>, pieces: List<Piece>, unfilled: List<Slot>, holds: List<Hold> }
 
 // Returns the pallet that each carton ends on.
 fn follow_moves(world: World, moves: [Move], rework: Rework) -> List<Pallet> {
@@ -102,8 +103,26 @@ fn placed_cartons(world: World, moves: [Move], rework: Rework) -> List<Placed> {
   placed.sorted_by(carton => Int(carton.place))
 }
 
+fn check_holds(world: World, holds: [Hold]) {
+  var messages = List<Text>()
+  for pallet in Pallet.all {
+    times = holds.count(hold => hold.pallet == pallet)
+    place = world.destinations[Int(pallet)]
+    if times > 1 {
+      messages.push("a hold on pallet {pallet} already appears at x:1")
+    }
+
+    if times > 0 and place != :dock {
+      messages.push("pallet {pallet} is held, but trailer {place} lists it")
+    }
+  }
+
+  if not messages.is_empty() { fail Contradiction { messages } }
+}
+
 fn Model.of(world: World, moves: [Move], rework: Rework) -> Model {
   cartons = placed_cartons(world, moves, rework)
+  check_holds(world, rework.holds)
   var pieces = List<Piece>(), slots = List<Slot>()
   for carton in cartons {
     for (article, count) in carton.items {
@@ -116,7 +135,7 @@ fn Model.of(world: World, moves: [Move], rework: Rework) -> Model {
   }
 
   fill(edit slots, edit pieces)
-  Model { cartons, pieces, unfilled: slots }
+  Model { cartons, pieces, unfilled: slots, holds: rework.holds }
 }
 
 // Each piece takes the first slot for its article. Then each that's left takes the first slot that
@@ -235,6 +254,18 @@ fn Model.repacked(self) -> List<Text> {
   lines
 }
 
+fn Model.contents(self, pallet: Pallet) -> Text {
+  ids = @cartons.filter(carton => carton.pallet == pallet).map(carton => carton.id)
+  "{counted(ids.size, "carton")}, {counted(@pieces.count(piece => ids.has(piece.carton)), "piece")}"
+}
+
+fn Model.held(self) -> List<Text> {
+  Pallet.all.filter_map(pallet => {
+    hold = try @holds.first_where(each => each.pallet == pallet)
+    "Held: pallet {pallet} stays at the dock with {@contents(pallet)} ({hold.reason})"
+  })
+}
+
 fn Model.shortages(self, world: World) -> List<Text> {
   var flags = List<Text>()
   for invoice in Invoice.all {
@@ -279,13 +310,15 @@ fn Model.flags(self, world: World) -> List<Text> {
   }
 
   for pallet in Pallet.all {
-    ids = @cartons.filter(carton => carton.pallet == pallet).map(carton => carton.id)
-    if world.destinations[Int(pallet)] != :dock or ids.is_empty() { continue }
-    pieces = @pieces.count(piece => ids.has(piece.carton))
+    if not @cartons.any(carton => carton.pallet == pallet and carton.place == :dock) { continue }
+    if @holds.any(hold => hold.pallet == pallet) { continue }
     flags.push(
-      "LEFT AT THE DOCK: pallet {pallet} is on no trailer list, and holds "
-        + "{counted(ids.size, "carton")}, {counted(pieces, "piece")}"
+      "LEFT AT THE DOCK: pallet {pallet} is on no trailer list, and holds {@contents(pallet)}"
     )
+  }
+
+  if flags.is_empty() and @cartons.any(carton => carton.place == :dock) {
+    flags.push("ON HOLD: only held cartons stay at the dock, and nothing else needs attention")
   }
 
   flags
@@ -301,7 +334,7 @@ fn expected(world: World, moves: [Move], rework: Rework = Rework {}) -> Printed 
     "Trailer t2: {model.totals(:t2)}",
     "At the dock: {model.totals(:dock)}",
   ]
-  lines += model.repacked() + [""]
+  lines += model.repacked() + model.held() + [""]
   if flags.is_empty() { lines.push("Nothing is flagged.") }
   Printed {
     lists: Destination.all.map(place => model.list(place)),
@@ -394,6 +427,49 @@ test "a slip in a transfer or a new carton is refused just when the model can't 
   var rework = rework_model.sound_rework(world, edit rng)
   rework_model.make_slip(world, edit rework, edit rng)
   expect_as_modeled(world, world.moves(), rework)
+}
+
+// Keeps the first hold on each pallet that no trailer lists.
+fn sound_holds(world: World, holds: [Hold]) -> List<Hold> {
+  var kept = List<Hold>()
+  for hold in holds {
+    if kept.any(each => each.pallet == hold.pallet) { continue }
+    if world.destinations[Int(hold.pallet)] == :dock { kept.push(hold) }
+  }
+
+  kept
+}
+
+test "holds give the model's report, and one more is refused just when the model refuses it" (
+  world: World,
+  holds: List<Hold>,
+  extra: Hold?,
+  seed: u64,
+) {
+  var rng = random.new(seed)
+  var rework = rework_model.sound_rework(world, edit rng)
+  rework.holds = sound_holds(world, holds)
+  if extra is some(hold) { rework.holds.push(hold) }
+  rng.shuffle(edit rework.holds)
+  expect_as_modeled(world, world.moves(), rework)
+}
+
+// Returns the report without the lines that a hold may add or take away.
+fn Printed.apart_from_holds(self) -> List<Text> {
+  @report.filter(line => {
+    not ["Held:", "LEFT AT THE DOCK:", "ON HOLD:"].any(start => line.starts_with(start))
+  })
+}
+
+test "holds change no list, no flag on goods, and not whether a run is flagged" (
+  world: World,
+  holds: List<Hold>,
+) {
+  plain = actual(world.documents(world.moves()))
+  held = actual(world.documents(world.moves(), Rework { holds: sound_holds(world, holds) }))
+  expect held.lists == plain.lists
+  expect held.apart_from_holds() == plain.apart_from_holds()
+  expect held.has_flags == plain.has_flags
 }
 
 fn expect_as_modeled(world: World, moves: [Move], rework: Rework = Rework {}) {

@@ -95,9 +95,16 @@ pub data Stamp { minute: Minute, zone: Zone, record: Record }
 
 pub data Transfer { from: Int, to: Int, entry: Entry, has_invoice: Bool, stamp: Stamp }
 
+pub type Reason = customs | extras
+pub data Hold { pallet: Pallet, reason: Reason, record: Record }
+
 // What's done to a world's cartons besides moving them. One that's started is new, so it's left off
 // its notice, and has none of its items.
-pub data Rework { started: Map<Int, Stamp> = Map(), transfers: List<Transfer> = [] }
+pub data Rework {
+  started: Map<Int, Stamp> = Map(),
+  transfers: List<Transfer> = [],
+  holds: List<Hold> = [],
+}
 
 pub fn World.documents(self, moves: [Move], rework: Rework = Rework {}) -> List<Text> {
   Notice.all.map(id => @notice(id, rework))
@@ -175,6 +182,12 @@ fn World.repacking(self, id: Record, moves: [Move], rework: Rework) -> Text {
     if stamp.record != id { continue }
     at = time(stamp.minute, stamp.zone)
     text.add("<new-carton at='{at}' id='{carton}' pallet='{@cartons[carton].pallet}'/>")
+  }
+
+  for hold in rework.holds {
+    if hold.record == id {
+      text.add("<hold pallet='{hold.pallet}' reason='{hold.reason}'/>")
+    }
   }
 
   text + "</repacking>"

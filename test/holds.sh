@@ -1,0 +1,61 @@
+#!/bin/sh
+# Runs the built program, $PROGRAM, on 100,000 holds, and twice as many pallets. Any step that
+# compared each hold with every other hold, carton or listed pallet would take minutes.
+set -eu
+n=${HOLDS:-100000}  # a multiple of 10, but not of 7,919
+
+# The pallets H0, H1 and so on are held, in a scattered order, but every tenth hold is mistyped. The
+# trailer takes S0, S1 and so on.
+awk -v n="$n" '
+  function pallet(id) {
+    printf "<pallet id=\"%s\"><carton id=\"%s\">", id, id > "notice.xml"
+    print "<item sku=\"S\" quantity=\"1\" unit=\"piece\" origin=\"MX\"/></carton></pallet>" \
+      > "notice.xml"
+  }
+  BEGIN {
+    print "<shipping-notice id=\"N\" invoice=\"I\">" > "notice.xml"
+    print "<trailer id=\"T\">" > "trailer.xml"
+    print "<repacking id=\"R\">"
+    for (i = 0; i < n; i++) {
+      pallet("H" i)
+      pallet("S" i)
+      printf "<pallet id=\"S%d\"/>\n", i > "trailer.xml"
+      printf "<hold pallet=\"%s%d\" reason=\"exam\"/>\n", i % 10 ? "H" : "h", i * 7919 % n
+    }
+    print "</repacking>"
+    print "</trailer>" > "trailer.xml"
+    print "</shipping-notice>" > "notice.xml"
+  }' > holds.xml
+
+line="<line number='1' sku='S' quantity='$((n * 2))' unit='piece' origin='MX'/>"
+echo "<invoice id='I'>$line</invoice>" > invoice.xml
+
+# Takes the exit code to expect, and what a second record has.
+try() {
+  echo "<repacking id='S'>$2</repacking>" > more.xml
+  rm -rf lists
+  code=0
+  timeout 60 "$PROGRAM" --out lists ./*.xml > printed 2>&1 || code=$?
+  [ "$code" = "$1" ] || { echo "$2: exit code $code, not $1: $(head -3 printed)"; exit 1; }
+}
+
+# Takes how many printed lines should match, and the pattern.
+expect() {
+  found=$(grep -c "$2" printed || true)
+  [ "$found" = "$1" ] || { echo "$found lines have '$2', not $1"; exit 1; }
+}
+
+try 1 ''
+expect $((n - n / 10)) '^Held: pallet H.* 1 carton, 1 piece (exam)$'
+expect $((n / 10)) '^Held: pallet h.* 0 cartons, 0 pieces (exam)$'
+expect $((n / 10)) '^LEFT AT THE DOCK: pallet H[0-9]*0 '
+expect $((n / 10)) '^LEFT AT THE DOCK'
+awk '/^Held/ { print $3 }' printed | LC_ALL=C sort -cu
+
+try 2 "<hold pallet='h0' reason='exam'/>"
+expect 1 'more.xml:1: a hold on pallet h0 already appears at .*holds.xml:2$'
+[ ! -e lists ]
+
+try 2 "<hold pallet='S$((n - 1))' reason='exam'/>"
+expect 1 "more.xml:1: pallet S$((n - 1)) is held, but trailer T lists it"
+[ ! -e lists ]
