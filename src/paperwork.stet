@@ -48,6 +48,10 @@ pub fn Paperwork.gather(take documents: List<Document>) -> Paperwork {
     is_permutation(result.transfers, (old documents).flat_map(transfers_on))
   }
 
+  claim if succeeds {
+    is_permutation(result.holds, (old documents).flat_map(holds_on))
+  }
+
   // No trailer has two lists.
   claim if succeeds and (old documents).all(document => document.is_named_for_trailer()) {
     result.trailers.all_distinct(trailer => trailer.id)
@@ -69,6 +73,7 @@ pub fn Paperwork.gather(take documents: List<Document>) -> Paperwork {
   proof reordered(documents, old documents, trailers_on)
   proof reordered(documents, old documents, moves_on)
   proof reordered(documents, old documents, transfers_on)
+  proof reordered(documents, old documents, holds_on)
   proof judged_alike(documents, old documents)
   check_names(documents)
   proof trailers_differ(documents)
@@ -92,6 +97,7 @@ fn Paperwork.joined(take documents: List<Document>) -> Paperwork {
   claim result.trailers == (old documents).flat_map(trailers_on)
   claim result.moves == (old documents).flat_map(moves_on)
   claim result.transfers == (old documents).flat_map(transfers_on)
+  claim result.holds == (old documents).flat_map(holds_on)
 
   var paperwork = Paperwork {}
   for document in take documents {
@@ -137,6 +143,10 @@ spec fn moves_on(document: Document) -> [Move] {
 
 spec fn transfers_on(document: Document) -> [Transfer] {
   if document.contents is :repacking(record) { record.transfers } else { [] }
+}
+
+spec fn holds_on(document: Document) -> [Hold] {
+  if document.contents is :repacking(record) { record.holds } else { [] }
 }
 
 spec fn has_unique_names(documents: [Document]) -> Bool {

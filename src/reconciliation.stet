@@ -191,6 +191,25 @@ pub fn reconcile(paperwork: Paperwork) -> Reconciliation {
     }
   }
 
+  // **A held pallet is never on a trailer's packing list.**
+  claim if succeeds {
+    every load in result.loads {
+      every loaded in load.cartons {
+        load.place == :dock or paperwork.holds.all(hold => hold.pallet != loaded.pallet)
+      }
+    }
+  }
+
+  // Each held pallet is reported, with just the cartons that it ends with at the dock.
+  claim if succeeds { holding.are_for(result.held_pallets, paperwork.holds) }
+  claim if succeeds {
+    every pallet in result.held_pallets {
+      pallet.cartons == result.loads[paperwork.trailers.size].cartons.filter(
+        carton => carton.pallet == pallet.id
+      )
+    }
+  }
+
   (cartons, recounts) = repacked(paperwork)
   loads = loading.load(cartons, paperwork.trailers)
   holding.check(paperwork.holds, paperwork.trailers)
@@ -228,15 +247,26 @@ pub fn reconcile(paperwork: Paperwork) -> Reconciliation {
     all_is_matched(packing_lines, paperwork.lines, article)
   }
 
+  held_pallets = holding.held_pallets(loads[paperwork.trailers.size].cartons, paperwork.holds)
   Reconciliation {
     loads,
     packing_lines,
     invoice_lines: paperwork.lines,
     shortages: allocated.shortages,
     empty_pallets: loading.empty_pallets(cartons, paperwork.trailers),
-    held_pallets: holding.held_pallets(cartons, paperwork.holds),
+    held_pallets,
     recounts,
   }
+}
+
+// **An accepted hold changes no packing list, and never hides a shortage, a surplus or an origin
+// mismatch.** All else comes out just as it would with no holds.
+pub proof fn holds_change_nothing_else(paperwork: Paperwork) {
+  require pieces_in(paperwork.cartons) <= Int.max_value(), is_consistent(paperwork)
+  claim identical(reconcile(Paperwork { ..paperwork, holds: [] }), Reconciliation {
+    ..reconcile(paperwork),
+    held_pallets: [],
+  })
 }
 
 // Returns the cartons as they end up, and the counts that changed in each.

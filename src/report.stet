@@ -1,6 +1,6 @@
 // Sums up a run: what's on each trailer, and all that needs someone's attention.
 import ./freight { Article }
-import ./loading
+import ./holding
 import ./packing { PackingLine }
 import ./packing_list
 import ./reconciliation { Reconciliation }
@@ -130,17 +130,13 @@ fn empty_pallets(reconciled: Reconciliation) -> List<Text> {
 fn pallets_left(reconciled: Reconciliation) -> List<Text> {
   // There's no flag just when every carton at the dock is on a held pallet.
   claim result.is_empty() == every load in reconciled.loads {
-    load.place != :dock or every carton in load.cartons {
-      reconciled.held_pallets.any(pallet => pallet.id == carton.pallet)
-    }
+    load.place != :dock or holding.are_held(load.cartons, reconciled.held_pallets)
   }
 
-  held_ids = Set.of(reconciled.held_pallets.map(pallet => pallet.id))
   var flags = List<Text>()
   for load in reconciled.loads {
     if load.place != :dock { continue }
-    for pallet in loading.by_pallet(load.cartons) {
-      if held_ids.has(pallet.id) { continue }
+    for pallet in holding.forgotten_pallets(load.cartons, reconciled.held_pallets) {
       holds = packing_list.contents(pallet.cartons)
       flags.push("LEFT AT THE DOCK: pallet {pallet.id} is on no trailer list, and holds {holds}")
     }
