@@ -47,6 +47,7 @@ pub fn settle(cartons: Map<Text, Carton>, transfers: [Transfer]) -> Map<Text, Ta
   spec var now = Int.min_value()
   proof first_counts(tallies, ledger)
   for done, instant in instants {
+    // The instants that are done are just those before `now`.
     invariant every at, each in instants { (each.time.micros() < now) == (at < done) }
 
     // The tallies keep step with the ledger, in which nothing has gone wrong so far.
