@@ -503,18 +503,47 @@ test "a hold covers what's on its pallet at the end, and hides no flag" with sce
   })
 }
 
-test "a hold on a mistyped pallet gets its line, and the real one is flagged" with scenarios {
+test "a hold on a mistyped pallet gets its line, and both pallets are flagged" with scenarios {
   printed = """
     Trailer T1: 1 pallet, 1 carton, 10 pieces
     At the dock: 1 pallet, 1 carton, 5 pieces
     Held: pallet p2 stays at the dock with 0 cartons, 0 pieces (customs exam)
 
+    UNKNOWN HOLD: pallet p2 is held, but no shipping notice, move or new carton names it
     LEFT AT THE DOCK: pallet P2 is on no trailer list, and holds 1 carton, 5 pieces
 
     """
   with_tool(() => {
     write_two_pallets()
     write_record("SHIFT-1", [hold("p2")])
+    expect run_command("--out lists notice invoice SHIFT-1 t1")
+      == CommandResult { exit_code: 1, stdout: printed }
+  })
+}
+
+test "a hold is flagged if nothing names its pallet, but not if it's only empty" with scenarios {
+  printed = """
+    Trailer T1: 1 pallet, 1 carton, 10 pieces
+    At the dock: 0 pallets, 0 cartons, 0 pieces
+    Held: pallet C1 stays at the dock with 0 cartons, 0 pieces (customs exam)
+    Held: pallet P2 stays at the dock with 0 cartons, 0 pieces (broken boards)
+    Held: pallet SCALE stays at the dock with 0 cartons, 0 pieces (stays here)
+    Held: pallet p1 stays at the dock with 0 cartons, 0 pieces (customs exam)
+
+    UNKNOWN HOLD: pallet C1 is held, but no shipping notice, move or new carton names it
+    UNKNOWN HOLD: pallet p1 is held, but no shipping notice, move or new carton names it
+
+    """
+  with_tool(() => {
+    write_freight([pallet("P1", bolts("C1", 10)), pallet("P2")], invoiced: 10)
+    write_record("SHIFT-1", [
+      hold("p1"),
+      hold("C1"),
+      hold("P2", "broken boards"),
+      hold("SCALE", "stays here"),
+      move("C1", "P1", "SCALE"),
+      move("C1", "SCALE", "P1", "14:05:00Z"),
+    ])
     expect run_command("--out lists notice invoice SHIFT-1 t1")
       == CommandResult { exit_code: 1, stdout: printed }
   })
