@@ -58,6 +58,11 @@ fn main() -> u8 {
     result != 0 or reconciled.has_shipped(received.cartons)
   }
 
+  // **A run never exits with 0 if it has a hold on an unknown pallet.**
+  claim every reconciliation.reconcile(received) returned _ {
+    result != 0 or received.holds.all(hold => received.names_pallet(hold.pallet))
+  }
+
   options = cli.read<Options>("loadmatch") catch e { return cli.report(e) }
   reconciled = reconciliation.reconcile(read_paperwork(options.files)) catch e {
     return match e {

@@ -298,7 +298,15 @@ fn Model.flag(self, row: Row, world: World) -> Text? {
   }
 }
 
-fn Model.flags(self, world: World) -> List<Text> {
+// A world's new cartons start on pallets that its notices have.
+fn unknown_holds(world: World, moves: [Move], holds: [Hold]) -> List<Pallet> {
+  named = Notice.all.flat_map(notice => world.pallets_on(notice))
+    + moves.map(move => move.from)
+    + moves.map(move => move.step.to)
+  Pallet.all.filter(pallet => holds.any(hold => hold.pallet == pallet) and not named.has(pallet))
+}
+
+fn Model.flags(self, world: World, moves: [Move]) -> List<Text> {
   var flags = @shortages(world)
   flags += @rows().sorted_by(row => stage(row.fate)).filter_map(row => @flag(row, world))
   for trailer in [Destination.t1, :t2] {
@@ -307,6 +315,12 @@ fn Model.flags(self, world: World) -> List<Text> {
       if @cartons.any(carton => carton.pallet == pallet) { continue }
       flags.push("EMPTY PALLET: trailer {trailer} lists pallet {pallet}, which holds no cartons")
     }
+  }
+
+  for pallet in unknown_holds(world, moves, @holds) {
+    flags.push(
+      "UNKNOWN HOLD: pallet {pallet} is held, but no shipping notice, move or new carton names it"
+    )
   }
 
   for pallet in Pallet.all {
@@ -328,7 +342,7 @@ data Printed { lists: List<Page>, report: List<Text>, has_flags: Bool }
 
 fn expected(world: World, moves: [Move], rework: Rework = Rework {}) -> Printed {
   model = Model.of(world, moves, rework)
-  flags = model.flags(world)
+  flags = model.flags(world, moves)
   var lines: List<Text> = [
     "Trailer t1: {model.totals(:t1)}",
     "Trailer t2: {model.totals(:t2)}",
@@ -457,19 +471,21 @@ test "holds give the model's report, and one more is refused just when the model
 // Returns the report without the lines that a hold may add or take away.
 fn Printed.apart_from_holds(self) -> List<Text> {
   @report.filter(line => {
-    not ["Held:", "LEFT AT THE DOCK:", "ON HOLD:"].any(start => line.starts_with(start))
+    starts = ["Held:", "UNKNOWN HOLD:", "LEFT AT THE DOCK:", "ON HOLD:", "Nothing is flagged."]
+    not starts.any(start => line.starts_with(start))
   })
 }
 
-test "holds change no list, no flag on goods, and not whether a run is flagged" (
+test "holds change no list and no flag on goods, and only an unknown one flags a clear run" (
   world: World,
   holds: List<Hold>,
 ) {
-  plain = actual(world.documents(world.moves()))
-  held = actual(world.documents(world.moves(), Rework { holds: sound_holds(world, holds) }))
+  (moves, sound) = (world.moves(), sound_holds(world, holds))
+  plain = actual(world.documents(moves))
+  held = actual(world.documents(moves, Rework { holds: sound }))
   expect held.lists == plain.lists
   expect held.apart_from_holds() == plain.apart_from_holds()
-  expect held.has_flags == plain.has_flags
+  expect held.has_flags == (plain.has_flags or unknown_holds(world, moves, sound).size > 0)
 }
 
 fn expect_as_modeled(world: World, moves: [Move], rework: Rework = Rework {}) {

@@ -13,12 +13,20 @@ part proofs/paperwork
 // The moves are in the order that they were made, and new cartons follow the received ones, by id.
 // All else is in the order of the documents' ids, and then as each document has it.
 pub data Paperwork {
+  pallets: List<Text> = [],  // those on the shipping notices, even with no cartons
   cartons: List<Carton> = [],
   lines: List<InvoiceLine> = [],
   moves: List<Move> = [],
   transfers: List<Transfer> = [],
   holds: List<Hold> = [],
   trailers: List<Trailer> = [],
+}
+
+// Whether a shipping notice, a move or a new carton names the pallet.
+pub spec fn Paperwork.names_pallet(self, id: Text) -> Bool {
+  @pallets.has(id)
+    or @moves.any(move => move.from == id or move.to == id)
+    or @cartons.any(carton => carton.pallet == id)
 }
 
 pub fn Paperwork.gather(take documents: List<Document>) -> Paperwork {
@@ -28,6 +36,10 @@ pub fn Paperwork.gather(take documents: List<Document>) -> Paperwork {
       and pieces_in((old documents).flat_map(cartons_on)) <= Int.max_value())
 
   // Nothing on a document is dropped or repeated, and nothing is added.
+  claim if succeeds {
+    is_permutation(result.pallets, (old documents).flat_map(pallet_ids_on))
+  }
+
   claim if succeeds {
     is_permutation(result.cartons, (old documents).flat_map(cartons_on))
   }
@@ -68,6 +80,7 @@ pub fn Paperwork.gather(take documents: List<Document>) -> Paperwork {
   }
 
   documents.sort_by(document => document.id[..])
+  proof reordered(documents, old documents, pallet_ids_on)
   proof reordered(documents, old documents, cartons_on)
   proof reordered(documents, old documents, lines_on)
   proof reordered(documents, old documents, trailers_on)
@@ -92,6 +105,7 @@ fn allocation_rank(carton: Carton) -> Str {
 }
 
 fn Paperwork.joined(take documents: List<Document>) -> Paperwork {
+  claim result.pallets == (old documents).flat_map(pallet_ids_on)
   claim result.cartons == (old documents).flat_map(cartons_on)
   claim result.lines == (old documents).flat_map(lines_on)
   claim result.trailers == (old documents).flat_map(trailers_on)
@@ -102,7 +116,10 @@ fn Paperwork.joined(take documents: List<Document>) -> Paperwork {
   var paperwork = Paperwork {}
   for document in take documents {
     match take document.contents {
-      :notice(pallets) => for pallet in take pallets { paperwork.cartons.append(pallet.cartons) }
+      :notice(pallets) => for pallet in take pallets {
+        paperwork.pallets.push(pallet.id)
+        paperwork.cartons.append(pallet.cartons)
+      }
       :invoice(lines) => paperwork.lines.append(lines)
       :repacking(record) => {
         paperwork.cartons.append(record.new_cartons)
@@ -119,6 +136,10 @@ fn Paperwork.joined(take documents: List<Document>) -> Paperwork {
 
 spec fn pallets_on(document: Document) -> [Pallet] {
   if document.contents is :notice(pallets) { pallets } else { [] }
+}
+
+spec fn pallet_ids_on(document: Document) -> [Text] {
+  pallets_on(document).map(pallet => pallet.id)
 }
 
 spec fn cartons_on(document: Document) -> [Carton] {
