@@ -1,11 +1,7 @@
 # Notes
 
 ## Open questions
-- **Should a run end with "Nothing is flagged." and exit code 0 if only held cartons stay behind?**
-  A held pallet has no LEFT AT THE DOCK flag, but rule 7 says that those mean everything is on a
-  trailer, and the ticket for holds doesn't change it. So rule 7 is kept: just such a run ends with
-  one ON HOLD flag, and exits with 1. Saying yes would mean changing rule 7, and anything that takes
-  exit code 0 for an empty dock.
+None.
 
 ## Rules that must always hold
 1. Every carton, received or new, ends up on exactly one trailer, or remains at the dock.
@@ -25,6 +21,7 @@
 9. A held pallet is never on a trailer's packing list.
 10. An accepted hold changes no packing list, and never hides a shortage, a surplus or an origin
     mismatch.
+11. A run never exits with 0 if it has a hold on an unknown pallet.
 
 ## Other rules
 - The documents are in the four XML formats that README.md gives. An unknown element or attribute is
@@ -54,7 +51,7 @@
   at the first transfer that takes any, by record id and then as written.
 - A new carton with a received carton's id is refused at the `<new-carton>`.
 - A held pallet with only empty cartons still keeps a run from exit code 0. One with no cartons
-  doesn't.
+  doesn't, unless it's unknown.
 - Holds are checked after all else. A pallet that's held twice is refused at the later hold, by record
   id and then as written. That comes before any held pallet that a trailer lists, of which the first
   is reported, by trailer id and then as listed.

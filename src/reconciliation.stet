@@ -19,6 +19,7 @@ pub data Reconciliation {
   shortages: List<Pieces>,  // for each invoice line
   empty_pallets: List<EmptyPallet>,
   held_pallets: List<HeldPallet>,
+  unknown_holds: List<Text>,           // their pallets' ids
   recounts: Map<Text, List<Recount>>,  // by carton
 }
 
@@ -210,6 +211,14 @@ pub fn reconcile(paperwork: Paperwork) -> Reconciliation {
     }
   }
 
+  // A hold is flagged just when nothing names its pallet.
+  claim if succeeds {
+    every id: Text {
+      result.unknown_holds.has(id)
+        == (paperwork.holds.any(hold => hold.pallet == id) and not paperwork.names_pallet(id))
+    }
+  }
+
   (cartons, recounts) = repacked(paperwork)
   loads = loading.load(cartons, paperwork.trailers)
   holding.check(paperwork.holds, paperwork.trailers)
@@ -255,6 +264,7 @@ pub fn reconcile(paperwork: Paperwork) -> Reconciliation {
     shortages: allocated.shortages,
     empty_pallets: loading.empty_pallets(cartons, paperwork.trailers),
     held_pallets,
+    unknown_holds: paperwork.unknown_holds(),
     recounts,
   }
 }
@@ -266,6 +276,7 @@ pub proof fn holds_change_nothing_else(paperwork: Paperwork) {
   claim identical(reconcile(Paperwork { ..paperwork, holds: [] }), Reconciliation {
     ..reconcile(paperwork),
     held_pallets: [],
+    unknown_holds: [],
   })
 }
 

@@ -24,6 +24,7 @@ pub fn Report.of(reconciled: Reconciliation) -> Report {
   var flags = shortages(reconciled)
     + flagged_goods(reconciled)
     + empty_pallets(reconciled)
+    + unknown_holds(reconciled)
     + pallets_left(reconciled)
 
   // Exit code 0 promises an empty dock, whatever is held. That's rule 7 in NOTES.md.
@@ -39,6 +40,7 @@ pub spec fn is_all_clear(reconciled: Reconciliation) -> Bool {
   reconciled.shortages.all(missing => missing == 0)
     and reconciled.packing_lines.all(line => line.heading.outcome is :invoiced(_))
     and reconciled.empty_pallets.is_empty()
+    and reconciled.unknown_holds.is_empty()
     and reconciled.loads.all(load => load.place != :dock or load.cartons.is_empty())
 }
 
@@ -124,6 +126,12 @@ fn flagged_goods(reconciled: Reconciliation) -> List<Text> {
 fn empty_pallets(reconciled: Reconciliation) -> List<Text> {
   reconciled.empty_pallets.map(empty => {
     "EMPTY PALLET: trailer {empty.trailer} lists pallet {empty.pallet}, which holds no cartons"
+  })
+}
+
+fn unknown_holds(reconciled: Reconciliation) -> List<Text> {
+  reconciled.unknown_holds.map(id => {
+    "UNKNOWN HOLD: pallet {id} is held, but no shipping notice, move or new carton names it"
   })
 }
 

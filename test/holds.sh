@@ -50,6 +50,8 @@ expect $((n - n / 10)) '^Held: pallet H.* 1 carton, 1 piece (exam)$'
 expect $((n / 10)) '^Held: pallet h.* 0 cartons, 0 pieces (exam)$'
 expect $((n / 10)) '^LEFT AT THE DOCK: pallet H[0-9]*0 '
 expect $((n / 10)) '^LEFT AT THE DOCK'
+expect $((n / 10)) '^UNKNOWN HOLD: pallet h'
+expect $((n / 10)) '^UNKNOWN HOLD'
 awk '/^Held/ { print $3 }' printed | LC_ALL=C sort -cu
 
 try 2 "<hold pallet='h0' reason='exam'/>"
@@ -59,3 +61,10 @@ expect 1 'more.xml:1: a hold on pallet h0 already appears at .*holds.xml:2$'
 try 2 "<hold pallet='S$((n - 1))' reason='exam'/>"
 expect 1 "more.xml:1: pallet S$((n - 1)) is held, but trailer T lists it"
 [ ! -e lists ]
+
+# Every hold is mistyped.
+sed 's/pallet="H/pallet="h/' holds.xml > mistyped
+mv mistyped holds.xml
+try 1 ''
+expect "$n" '^UNKNOWN HOLD: pallet h'
+awk '/^UNKNOWN HOLD/ { print $4 }' printed | LC_ALL=C sort -cu
