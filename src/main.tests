@@ -424,6 +424,76 @@ test "a transfer that breaks a rule is refused at its line" with scenarios {
   })
 }
 
+test "a transfer that two records give is counted twice, and flagged" with scenarios {
+  printed = """
+    Trailer T1: 1 pallet, 1 carton, 1 piece
+    Trailer T2: 1 pallet, 1 carton, 4 pieces
+    At the dock: 0 pallets, 0 cartons, 0 pieces
+    Repacked: carton C1 (trailer T1) now holds 1 piece of BOLT from MX for invoice INV-1 (was 5)
+    Repacked: carton C2 (trailer T2) now holds 4 pieces of BOLT from MX for invoice INV-1 (was 0)
+
+    REPEATED TRANSFER: 2 pieces of BOLT from MX, from carton C1 to C2, counted 2 times
+
+    """
+  with_tool(() => {
+    write_freight([pallet("P1", bolts("C1", 5)), pallet("P2", carton_of("C2", []))], invoiced: 5)
+    write_record("SHIFT-1", [transfer("C1", "C2", goods(2))])
+    write_record("SHIFT-2", [transfer("C1", "C2", goods(2), "08:00:00-06:00")])
+    write_file("t2", "<trailer id='T2'>{pallet("P2")}</trailer>")
+    expect run_command("--out lists notice invoice SHIFT-1 SHIFT-2 t1 t2")
+      == CommandResult { exit_code: 1, stdout: printed }
+  })
+}
+
+test "each set of like transfers has one flag, and those are sorted as text" with scenarios {
+  printed = """
+    Trailer T1: 1 pallet, 1 carton, 12 pieces
+    At the dock: 1 pallet, 1 carton, 33 pieces
+    Repacked: carton C1 (trailer T1) now holds 9 pieces of BOLT from MX for invoice INV-1 (was 40)
+    Repacked: carton C1 (trailer T1) now holds 3 pieces of BOLT from MX for invoice INV-2 (was 5)
+    Repacked: carton C2 (the dock) now holds 31 pieces of BOLT from MX for invoice INV-1 (was 0)
+    Repacked: carton C2 (the dock) now holds 2 pieces of BOLT from MX for invoice INV-2 (was 0)
+    Held: pallet P8 stays at the dock with 0 cartons, 0 pieces (damaged)
+
+    EMPTY PALLET: trailer T1 lists pallet P7, which holds no cartons
+    UNKNOWN HOLD: pallet P8 is held, but no shipping notice, move or new carton names it
+    REPEATED TRANSFER: 10 pieces of BOLT from MX, from carton C1 to C2, counted 2 times
+    REPEATED TRANSFER: 2 pieces of BOLT from MX, from carton C1 to C2, counted 3 times
+    LEFT AT THE DOCK: pallet P2 is on no trailer list, and holds 1 carton, 33 pieces
+
+    """
+  (two, ten) = (goods(2, billed_on: "INV-1"), goods(10, billed_on: "INV-1"))
+  pair = "sku='BOLT' quantity='1' unit='pair' origin='MX' invoice='INV-1'"
+  taken: List<Text> = [
+    two,
+    ten,
+    pair,
+    goods(2, billed_on: "INV-2"),
+    goods(3, billed_on: "INV-1"),
+    two.replace("MX", "mx"),
+    ten,
+  ]
+  with_tool(() => {
+    write_notice([
+      pallet("P1", carton_of("C1", [goods(40), goods(5, billed_on: "INV-2")])),
+      pallet("P2", carton_of("C2", [])),
+    ])
+    write_file("i1", invoice_for("INV-1", [goods(40)]))
+    write_file("i2", invoice_for("INV-2", [goods(5)]))
+    write_record(
+      "SHIFT-1",
+      taken.map(each => transfer("C1", "C2", each, "14:05:00Z")) + [
+        "<pack sku='BOLT' unit='pair' contains='2' of='piece'/>",
+        transfer("C1", "C2", two, "14:05:01Z"),
+        hold("P8", "damaged"),
+      ],
+    )
+    write_trailer(["P1", "P7"])
+    expect run_command("--out lists notice i1 i2 SHIFT-1 t1")
+      == CommandResult { exit_code: 1, stdout: printed }
+  })
+}
+
 // The invoice matches, and t1 takes only P1.
 fn write_two_pallets() {
   write_freight([pallet("P1", bolts("C1", 10)), pallet("P2", bolts("C2", 5))], invoiced: 15)
