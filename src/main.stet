@@ -11,6 +11,7 @@ import ./packing_list { OutputFile }
 import ./paperwork { Paperwork }
 import ./reconciliation
 import ./refusal { Refusal }
+import ./repeats
 import ./report { Report }
 
 // Matches shipping notices with invoices and trailer lists, and writes a packing list for each
@@ -58,9 +59,13 @@ fn main() -> u8 {
     result != 0 or reconciled.has_shipped(received.cartons)
   }
 
-  // **A run never exits with 0 if it has a hold on an unknown pallet.**
+  // **A run never exits with 0 if it has a hold on an unknown pallet, or a repeated transfer.**
   claim every reconciliation.reconcile(received) returned _ {
     result != 0 or received.holds.all(hold => received.names_pallet(hold.pallet))
+  }
+
+  claim every reconciliation.reconcile(received) returned _ {
+    result != 0 or repeats.has_none(received.transfers)
   }
 
   options = cli.read<Options>("loadmatch") catch e { return cli.report(e) }

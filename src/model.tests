@@ -8,8 +8,8 @@ import ./reconciliation
 import ./report { Report }
 import ./rework_model { Contradiction }
 import ./worlds {
-  Article, Destination, Hold, Invoice, Minute, Move, Notice, Origin, Pallet, Rework, World,
-  invoice_box,
+  Article, Destination, Hold, Invoice, Minute, Move, Notice, Origin, Pallet, Quantity, Record,
+  Rework, Sku, Transfer, Unit, World, Zone, invoice_box,
 }
 
 // What became of a piece. A mismatched one has the origin that its line declares.
@@ -306,7 +306,26 @@ fn unknown_holds(world: World, moves: [Move], holds: [Hold]) -> List<Pallet> {
   Pallet.all.filter(pallet => holds.any(hold => hold.pallet == pallet) and not named.has(pallet))
 }
 
-fn Model.flags(self, world: World, moves: [Move]) -> List<Text> {
+// What a transfer says, whatever its record, time zone and unit.
+fn Transfer.meaning(self) -> (Minute, Int, Int, Text, Invoice?) {
+  goods = @entry.article.amount(@entry.pieces(@stamp.record.box))
+  (@stamp.minute, @from, @to, goods, if @has_invoice { @entry.article.invoice } else { none })
+}
+
+fn repeated_transfers(transfers: [Transfer]) -> List<Text> {
+  meanings = transfers.map(transfer => transfer.meaning())
+  var flags = List<Text>()
+  for at, meaning in meanings {
+    times = meanings.count(each => each == meaning)
+    if times == 1 or meanings[..at].has(meaning) { continue }
+    (_, from, to, goods, _) = meaning
+    flags.push("REPEATED TRANSFER: {goods}, from carton {from} to {to}, counted {times} times")
+  }
+
+  flags.sorted()
+}
+
+fn Model.flags(self, world: World, moves: [Move], transfers: [Transfer]) -> List<Text> {
   var flags = @shortages(world)
   flags += @rows().sorted_by(row => stage(row.fate)).filter_map(row => @flag(row, world))
   for trailer in [Destination.t1, :t2] {
@@ -323,6 +342,7 @@ fn Model.flags(self, world: World, moves: [Move]) -> List<Text> {
     )
   }
 
+  flags += repeated_transfers(transfers)
   for pallet in Pallet.all {
     if not @cartons.any(carton => carton.pallet == pallet and carton.place == :dock) { continue }
     if @holds.any(hold => hold.pallet == pallet) { continue }
@@ -342,7 +362,7 @@ data Printed { lists: List<Page>, report: List<Text>, has_flags: Bool }
 
 fn expected(world: World, moves: [Move], rework: Rework = Rework {}) -> Printed {
   model = Model.of(world, moves, rework)
-  flags = model.flags(world, moves)
+  flags = model.flags(world, moves, rework.transfers)
   var lines: List<Text> = [
     "Trailer t1: {model.totals(:t1)}",
     "Trailer t2: {model.totals(:t2)}",
@@ -440,6 +460,49 @@ test "a slip in a transfer or a new carton is refused just when the model can't 
   var rng = random.new(seed)
   var rework = rework_model.sound_rework(world, edit rng)
   rework_model.make_slip(world, edit rework, edit rng)
+  expect_as_modeled(world, world.moves(), rework)
+}
+
+// How a second scan of a transfer differs from the first. It may not differ at all.
+type Difference =
+  | written(Record, Zone)
+  | time(Minute)
+  | from(Number)
+  | to(Number)
+  | invoice(Invoice?)
+  | sku(Sku)
+  | origin(Origin)
+  | amount(Quantity, Unit)
+
+fn Difference.apply(self, edit scan: Transfer) {
+  match self {
+    :written(record, zone) => (scan.stamp.record, scan.stamp.zone) = (record, zone)
+    :time(minute) => scan.stamp.minute = minute
+    :from(id) => scan.from = id
+    :to(id) => scan.to = id
+    :invoice(named) => {
+      scan.has_invoice = named is not none
+      if named is some(invoice) { scan.entry.article.invoice = invoice }
+    }
+    :sku(sku) => scan.entry.article.sku = sku
+    :origin(origin) => scan.entry.article.origin = origin
+    :amount(quantity, unit) => (scan.entry.quantity, scan.entry.unit) = (quantity, unit)
+  }
+}
+
+test "a second scan of a transfer is flagged just when it says the same as another" (
+  world: World,
+  difference: Difference,
+  seed: u64,
+) {
+  var rng = random.new(seed)
+  var rework = rework_model.sound_rework(world, edit rng)
+  var scan = rework.transfers.first() else return
+  difference.apply(edit scan)
+
+  // The same pieces go back at once, so that the second scan seldom overdraws its carton.
+  back = Transfer { ..scan, from: scan.to, to: scan.from, has_invoice: true }
+  rework.transfers += [scan, back]
   expect_as_modeled(world, world.moves(), rework)
 }
 
