@@ -21,7 +21,7 @@ None.
 9. A held pallet is never on a trailer's packing list.
 10. An accepted hold changes no packing list, and never hides a shortage, a surplus or an origin
     mismatch.
-11. A run never exits with 0 if it has a hold on an unknown pallet.
+11. A run never exits with 0 if it has a hold on an unknown pallet, or a repeated transfer.
 
 ## Other rules
 - The documents are in the four XML formats that README.md gives. An unknown element or attribute is
@@ -42,7 +42,9 @@ None.
   and then as written.
 - A move that's scanned twice is refused, unless both scans fit an order. They do if another move
   takes the carton back in between, or if the move is from a pallet to that same pallet.
-- A transfer that's scanned twice counts twice, since nothing tells it from two real ones.
+- Sets of repeated transfers that differ only in their instant or invoice each get a flag, though the
+  flags read the same. Repeats are flagged even if other transfers cancel them out, and a repeat that
+  overdraws its carton is refused like any other transfer.
 - A transfer without an invoice goes by the invoices under which its carton has at least one piece
   left. Pieces that arrive at the same instant don't count, so passing those on takes an `invoice`.
 - Transfers that cancel out still name their cartons, whose rows are then merged and sorted. They

@@ -494,6 +494,23 @@ test "each set of like transfers has one flag, and those are sorted as text" wit
   })
 }
 
+test "sets of like transfers that differ only in time or invoice each get a flag" with scenarios {
+  other = each(
+    transfer("C1", "C2", goods(1), "14:00:00.000001Z"),
+    transfer("C1", "C2", goods(1, billed_on: "INV-1")),
+  )
+  first = transfer("C1", "C2", goods(1))
+  flag = "REPEATED TRANSFER: 1 piece of BOLT from MX, from carton C1 to C2, counted 2 times\n"
+  with_tool(() => {
+    write_freight([pallet("P1", bolts("C1", 5) + carton_of("C2", []))], invoiced: 5)
+    write_record("SHIFT-1", [first, other])
+    write_record("SHIFT-2", [first, other])
+    expect run_command("--out once notice invoice SHIFT-1 t1").exit_code == 0
+    expect run_command("--out twice notice invoice SHIFT-1 SHIFT-2 t1").stdout
+      .ends_with("\n\n{flag}{flag}")
+  })
+}
+
 // The invoice matches, and t1 takes only P1.
 fn write_two_pallets() {
   write_freight([pallet("P1", bolts("C1", 10)), pallet("P2", bolts("C2", 5))], invoiced: 15)

@@ -8,6 +8,7 @@ import ./ledger { Ledger }
 import ./loading { EmptyPallet, Load }
 import ./packing { Heading, PackingLine, is_in_load, pieces_listed, pieces_loaded, pieces_marked }
 import ./paperwork { Paperwork }
+import ./repeats { Repeat }
 import ./tally { Recount }
 
 part proofs/reconciliation
@@ -19,7 +20,8 @@ pub data Reconciliation {
   shortages: List<Pieces>,  // for each invoice line
   empty_pallets: List<EmptyPallet>,
   held_pallets: List<HeldPallet>,
-  unknown_holds: List<Text>,           // their pallets' ids
+  unknown_holds: List<Text>,  // their pallets' ids
+  repeats: List<Repeat>,
   recounts: Map<Text, List<Recount>>,  // by carton
 }
 
@@ -219,6 +221,12 @@ pub fn reconcile(paperwork: Paperwork) -> Reconciliation {
     }
   }
 
+  // Each set of transfers that are alike is flagged once, and nothing else is.
+  claim if succeeds {
+    repeats.are_for(result.repeats, paperwork.transfers)
+      and result.repeats.is_empty() == repeats.has_none(paperwork.transfers)
+  }
+
   (cartons, recounts) = repacked(paperwork)
   loads = loading.load(cartons, paperwork.trailers)
   holding.check(paperwork.holds, paperwork.trailers)
@@ -265,6 +273,7 @@ pub fn reconcile(paperwork: Paperwork) -> Reconciliation {
     empty_pallets: loading.empty_pallets(cartons, paperwork.trailers),
     held_pallets,
     unknown_holds: paperwork.unknown_holds(),
+    repeats: repeats.find(paperwork.transfers),
     recounts,
   }
 }

@@ -25,6 +25,7 @@ pub fn Report.of(reconciled: Reconciliation) -> Report {
     + flagged_goods(reconciled)
     + empty_pallets(reconciled)
     + unknown_holds(reconciled)
+    + repeated_transfers(reconciled)
     + pallets_left(reconciled)
 
   // Exit code 0 promises an empty dock, whatever is held. That's rule 7 in NOTES.md.
@@ -41,6 +42,7 @@ pub spec fn is_all_clear(reconciled: Reconciliation) -> Bool {
     and reconciled.packing_lines.all(line => line.heading.outcome is :invoiced(_))
     and reconciled.empty_pallets.is_empty()
     and reconciled.unknown_holds.is_empty()
+    and reconciled.repeats.is_empty()
     and reconciled.loads.all(load => load.place != :dock or load.cartons.is_empty())
 }
 
@@ -133,6 +135,16 @@ fn unknown_holds(reconciled: Reconciliation) -> List<Text> {
   reconciled.unknown_holds.map(id => {
     "UNKNOWN HOLD: pallet {id} is held, but no shipping notice, move or new carton names it"
   })
+}
+
+fn repeated_transfers(reconciled: Reconciliation) -> List<Text> {
+  flags = reconciled.repeats.map(repeat => {
+    transfer = repeat.transfer
+    "REPEATED TRANSFER: {amount(transfer.pieces, transfer.sku, transfer.origin)}, "
+      + "from carton {transfer.from} to {transfer.to}, counted {repeat.times.with_noun("time")}"
+  })
+
+  flags.sorted()
 }
 
 fn pallets_left(reconciled: Reconciliation) -> List<Text> {

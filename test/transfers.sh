@@ -2,7 +2,7 @@
 # Runs the built program, $PROGRAM, on 100,000 transfers in several shapes. In each of them, some
 # step would take minutes if it were quadratic.
 set -eu
-n=${TRANSFERS:-100000}
+n=${TRANSFERS:-100000}  # even
 
 echo '<trailer id="T"><pallet id="P"/></trailer>' > trailer.xml
 
@@ -63,6 +63,16 @@ try 1 'if (i == 0) item(goods("S", 1))
   start("X" i); transfer(0, i + 1 < n ? "X" (i + 1) : "C", "X" i, goods("S", 1, "I"))'
 expect 2 '^Repacked'
 expect 1 '^Repacked: carton X0 .* holds 1 piece'
+
+# Every transfer is the same.
+try 1 'item(goods("S", 1)); transfer(0, "C", "D", goods("S", 1))'
+expect 1 '^REPEATED TRANSFER'
+tr -d , < printed | grep -q "^REPEATED TRANSFER: 1 piece .* counted $n times$"
+
+# Every transfer is given twice, far apart.
+try 1 'item(goods("S" i % (n / 2), 1)); transfer(0, "C", "D", goods("S" i % (n / 2), 1))'
+expect $((n / 2)) '^REPEATED TRANSFER: 1 piece .* counted 2 times$'
+grep '^REPEATED TRANSFER' printed | LC_ALL=C sort -cu
 
 # The largest quantity goes out many times, and all but one piece comes back.
 try 2 'if (i < n / 2) transfer(0, "C", "D", goods("S", "9223372036854775807", "I"))
