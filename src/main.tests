@@ -85,6 +85,12 @@ fn transfer(from: Str, to: Str, taken: Str, time: Str = "14:00:00Z") -> Text {
 
 fn hold(id: Str, reason: Str = "customs exam") -> Text { "<hold pallet='{id}' reason='{reason}'/>" }
 
+fn pack(unit: Str, contains: Int, of: Str = "piece") -> Text {
+  "<pack sku='BOLT' unit='{unit}' contains='{contains}' of='{of}'/>"
+}
+
+fn packed(quantity: Int, unit: Str) -> Text { goods(quantity).replace("piece", unit) }
+
 fn invoice_for(id: Str, billed: [Text]) -> Text {
   lines = List.filled_by(billed.size, at => "<line number='{at + 1}' {billed[at]}/>")
   "<invoice id='{id}'>{lines.join("")}</invoice>"
@@ -508,6 +514,52 @@ test "sets of like transfers that differ only in time or invoice each get a flag
     expect run_command("--out once notice invoice SHIFT-1 t1").exit_code == 0
     expect run_command("--out twice notice invoice SHIFT-1 SHIFT-2 t1").stdout
       .ends_with("\n\n{flag}{flag}")
+  })
+}
+
+test "a transfer is refused if its carton's notice has another size for its unit" with scenarios {
+  // A box of 5,000 would also overdraw the carton, but the size is what needs mending.
+  (size, shown) = each((5, "5 pieces"), (1, "1 piece"), (5000, "5,000 pieces"))
+  message = "a box of BOLT is {shown} here, but 50 pieces on carton C1's shipping notice ASN-1"
+  pallets = pallet("P1", carton_of("C1", [packed(2, "box")])) + pallet("P2", carton_of("C2", []))
+  with_tool(() => {
+    write_freight([pack("box", 50), pallets], invoiced: 100)
+    write_record("SHIFT-1", [pack("box", size), transfer("C1", "C2", packed(1, "box"))])
+    write_file("t2", "<trailer id='T2'>{pallet("P2")}</trailer>")
+    expect run_command("--out lists notice invoice SHIFT-1 t1 t2")
+      == CommandResult { exit_code: 2, stderr: "loadmatch: SHIFT-1:3: {message}\n" }
+    expect read_file("lists/report.txt") is none
+  })
+}
+
+test "only the unit that's used is compared, and only for the from carton" with scenarios {
+  printed = """
+    Trailer T1: 1 pallet, 2 cartons, 395 pieces
+    Trailer T2: 1 pallet, 1 carton, 235 pieces
+    At the dock: 0 pallets, 0 cartons, 0 pieces
+    Repacked: carton C1 (trailer T1) now holds 200 pieces of BOLT from MX for invoice INV-1 (was 600)
+    Repacked: carton C2 (trailer T2) now holds 235 pieces of BOLT from MX for invoice INV-1 (was 30)
+    Repacked: carton X1 (trailer T1) now holds 195 pieces of BOLT from MX for invoice INV-1 (was 0)
+
+    Nothing is flagged.
+
+    """
+  first = pallet("P1", carton_of("C1", [packed(3, "case")]))
+  second = pack("case", 30) + pallet("P2", carton_of("C2", [packed(1, "case")]))
+  with_tool(() => {
+    write_freight([pack("box", 50), pack("case", 4, of: "box"), first], invoiced: 630)
+    write_file("n2", "<shipping-notice id='ASN-2' invoice='INV-1'>{second}</shipping-notice>")
+    write_record("SHIFT-1", [
+      pack("box", 5),
+      pack("case", 40, of: "box"),
+      new_carton("X1", "P1"),
+      transfer("C1", "C2", packed(1, "case")),
+      transfer("C1", "X1", packed(1, "case")),
+      transfer("X1", "C2", packed(1, "box"), "14:05:00Z"),
+    ])
+    write_file("t2", "<trailer id='T2'>{pallet("P2")}</trailer>")
+    expect run_command("--out lists notice n2 invoice SHIFT-1 t1 t2")
+      == CommandResult { stdout: printed }
   })
 }
 
