@@ -506,6 +506,53 @@ test "a second scan of a transfer is flagged just when it says the same as anoth
   expect_as_modeled(world, world.moves(), rework)
 }
 
+const packings: List<(Sku, Unit)> = [(:bolt, :box), (:bolt, :case), (:nut, :box), (:nut, :case)]
+
+// A document's size for each of the packings, if it has one.
+type Sizes = [Quantity?; 4]
+
+fn packs(sizes: Sizes) -> Text {
+  var text = ""
+  for at, (sku, unit) in packings {
+    size = sizes[at] else continue
+    text.add("<pack sku='{sku}' unit='{unit}' contains='{size}' of='piece'/>")
+  }
+
+  text
+}
+
+// It brings one carton, which has its id, and 9 pieces of each SKU.
+fn notice_with(id: Int, sizes: Sizes) -> Text {
+  items = Sku.all.map(sku => "<item sku='{sku}' quantity='9' unit='piece' origin='MX'/>")
+  "<shipping-notice id='n{id}' invoice='i1'>{packs(sizes)}<pallet id='p{id}'>"
+    + "<carton id='{id}'>{items.join("")}</carton></pallet></shipping-notice>"
+}
+
+test "a pack that leaves a carton is as large as its notice says, or the run is refused" (
+  notices: [Sizes; 2],
+  record: Sizes,
+) {
+  (from, at) = (each(0..2), each(0..4))
+  (sku, unit) = packings[at]
+  size = record[at] else return
+  transfer = "<transfer at='2027-01-07T08:00:00Z' from='{from}' to='{1 - from}' sku='{sku}' "
+    + "quantity='2' unit='{unit}' origin='MX'/>"
+  texts: List<Text> = [
+    notice_with(0, notices[0]),
+    notice_with(1, notices[1]),
+    "<repacking id='r1'>{packs(record)}{transfer}</repacking>",
+  ]
+
+  real_size = notices[from][at] else size
+  if real_size != size {
+    expect why_refused(texts)
+      == "a {unit} of {sku} is {counted(size, "piece")} here, "
+        + "but {counted(real_size, "piece")} on carton {from}'s shipping notice n{from}"
+  } else {
+    expect actual(texts).lists[0].lines.has("p{from} {from} n{from} i1 {sku} MX {9 - 2 * size}")
+  }
+}
+
 // Keeps the first hold on each pallet that no trailer lists.
 fn sound_holds(world: World, holds: [Hold]) -> List<Hold> {
   var kept = List<Hold>()

@@ -28,6 +28,7 @@ pub fn first_items(world: World, rework: Rework) -> List<List<(Article, Int)>> {
 
 // Returns the same, after all of them.
 pub fn last_items(world: World, rework: Rework) -> List<List<(Article, Int)>> {
+  check_units(world, rework)
   check_cartons(world, rework)
   var items = first_items(world, rework)
   var pieces = items.map(each => each.flat_map(((article, count)) => List.filled(count, article)))
@@ -48,6 +49,24 @@ pub fn why_absent(world: World, rework: Rework, id: Int, minute: Minute) -> Text
   if id >= world.cartons.size { return "carton {id} is on no shipping notice" }
   started = try rework.started.get(id)
   if minute < started.minute { "carton {id} wasn't started until later, at x:1" } else { none }
+}
+
+fn check_units(world: World, rework: Rework) {
+  var messages = List<Text>()
+  for transfer in rework.transfers {
+    carton = world.cartons.get(transfer.from) else continue
+    if rework.started.has(transfer.from) { continue }
+    notice = world.notices[Int(carton.pallet)]
+    one = Entry { ..transfer.entry, quantity: 1 }
+    (here, there) = (one.pieces(transfer.stamp.record.box), one.pieces(notice.box))
+    if here == there { continue }
+    messages.push(
+      "a {one.unit} of {one.article.sku} is {here} pieces here, "
+        + "but {there} pieces on carton {transfer.from}'s shipping notice {notice}"
+    )
+  }
+
+  if not messages.is_empty() { fail Contradiction { messages } }
 }
 
 fn check_cartons(world: World, rework: Rework) {

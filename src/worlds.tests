@@ -19,9 +19,10 @@ pub table Notice | box: Int | invoice: Invoice {
   n2             | 4        | :i2
 }
 
+// Each record agrees with just one of the notices.
 pub table Record | box: Int {
-  r1             | 1
-  r2             | 5
+  r1             | 2
+  r2             | 4
 }
 
 pub const invoice_box = 3
