@@ -22,6 +22,7 @@ None.
 10. An accepted hold changes no packing list, and never hides a shortage, a surplus or an origin
     mismatch.
 11. A run never exits with 0 if it has a hold on an unknown pallet, or a repeated transfer.
+12. No list is saved from a transfer whose unit contradicts its `from` carton's notice.
 
 ## Other rules
 - The documents are in the four XML formats that README.md gives. An unknown element or attribute is
@@ -47,6 +48,9 @@ None.
   overdraws its carton is refused like any other transfer.
 - A transfer without an invoice goes by the invoices under which its carton has at least one piece
   left. Pieces that arrive at the same instant don't count, so passing those on takes an `invoice`.
+- A transfer's unit is compared with the notice that its `from` carton arrived on, even if that carton
+  had none of the SKU, or got those pieces from another. Units are checked before any other rule for
+  transfers or moves, and the first that's wrong is reported, by record id and then as written.
 - Transfers that cancel out still name their cartons, whose rows are then merged and sorted. They
   give no "Repacked" line.
 - If a carton would go below 0, the refusal gives all that it lacks of that article at that instant,

@@ -4,7 +4,7 @@ import ./freight { Carton, Goods }
 import ./holding { Hold }
 import ./loading { Trailer }
 import ./node { Node }
-import ./pack_sizes { PackSizes }
+import ./pack_sizes { NoticePack, PackSizes }
 import ./refusal { Refusal, Source }
 import ./settling { Transfer }
 import ./xml { Xml }
@@ -23,11 +23,12 @@ pub spec fn Document.is_named_for_trailer(self) -> Bool {
 }
 
 pub type Contents =
-  | notice(List<Pallet>)
+  | notice(Notice)
   | invoice(List<InvoiceLine>)
   | repacking(Repacking)
   | trailer(Trailer)
 
+pub data Notice { pallets: List<Pallet>, packs: List<NoticePack> }
 pub data Pallet { id: Text, cartons: List<Carton>, source: Source }
 pub data InvoiceLine { number: Text, goods: Goods, source: Source }
 
@@ -62,7 +63,7 @@ pub fn read(file: Str, bytes: [u8]) -> Document {
 // What a shipping notice says about all of its cartons.
 data NoticeHeader { id: Text, invoice: Text, sizes: PackSizes }
 
-fn read_notice(notice: Node) -> List<Pallet> {
+fn read_notice(notice: Node) -> Notice {
   notice.allow(["id", "invoice"], children: ["pack", "pallet"])
   header = NoticeHeader {
     id: notice.text("id"),
@@ -70,7 +71,10 @@ fn read_notice(notice: Node) -> List<Pallet> {
     sizes: PackSizes.read(notice),
   }
 
-  notice.children("pallet").map(pallet => read_pallet(pallet, header))
+  Notice {
+    pallets: notice.children("pallet").map(pallet => read_pallet(pallet, header)),
+    packs: header.sizes.as_packs_of(header.id),
+  }
 }
 
 fn read_pallet(pallet: Node, header: NoticeHeader) -> Pallet {
@@ -148,6 +152,7 @@ fn read_transfer(transfer: Node, sizes: PackSizes) -> Transfer {
   transfer.allow(["at", "from", "to", "sku", "quantity", "unit", "origin", "invoice"])
   sku = transfer.text("sku")
   quantity = transfer.number("quantity", least: 1)
+  unit = transfer.text("unit")
   Transfer {
     at: transfer.moment("at"),
     from: transfer.text("from"),
@@ -155,7 +160,9 @@ fn read_transfer(transfer: Node, sizes: PackSizes) -> Transfer {
     invoice: if transfer.has("invoice") { transfer.text("invoice") } else { none },
     sku,
     origin: transfer.country("origin"),
-    pieces: sizes.convert(transfer, sku, quantity, transfer.text("unit")),
+    pieces: sizes.convert(transfer, sku, quantity, unit),
+    unit,
+    unit_size: sizes.convert(transfer, sku, 1, unit),
     source: transfer.source(),
   }
 }

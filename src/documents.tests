@@ -31,7 +31,10 @@ test "a shipping notice nests items in cartons and pallets" {
     Carton { id: "C1", provenance, pallet: "P1", items, source: on_line(4) },
     Carton { id: "C2", provenance, pallet: "P1", items: [], source: on_line(8) },
   ]
-  expect contents_of(notice) == :notice([Pallet { id: "P1", cartons, source: on_line(3) }])
+  expect contents_of(notice) == :notice(Notice {
+    pallets: [Pallet { id: "P1", cartons, source: on_line(3) }],
+    packs: [NoticePack { notice: "N1", sku: "BOLT", unit: "box", size: 50 }],
+  })
 }
 
 test "an invoice has its own pack sizes, and may have a line for nothing" {
@@ -74,6 +77,8 @@ test "a transfer uses its own record's packs, and may leave out its invoice" {
     sku: "BOLT",
     origin: "MX",
     pieces: 100,
+    unit: "box",
+    unit_size: 50,
     source: on_line(1),
   }
 

@@ -4,6 +4,7 @@ import ./documents { Document, InvoiceLine, Pallet }
 import ./freight { Carton, pieces_in }
 import ./holding { Hold }
 import ./loading { Trailer }
+import ./pack_sizes { NoticePack }
 import ./refusal { Refusal, Source }
 import ./settling { Transfer }
 import ./ties
@@ -14,6 +15,7 @@ part proofs/paperwork
 // All else is in the order of the documents' ids, and then as each document has it.
 pub data Paperwork {
   pallets: List<Text> = [],  // those on the shipping notices, even with no cartons
+  packs: List<NoticePack> = [],
   cartons: List<Carton> = [],
   lines: List<InvoiceLine> = [],
   moves: List<Move> = [],
@@ -72,6 +74,10 @@ pub fn Paperwork.gather(take documents: List<Document>) -> Paperwork {
   }
 
   claim if succeeds {
+    is_permutation(result.packs, (old documents).flat_map(packs_on))
+  }
+
+  claim if succeeds {
     is_permutation(result.cartons, (old documents).flat_map(cartons_on))
   }
 
@@ -112,6 +118,7 @@ pub fn Paperwork.gather(take documents: List<Document>) -> Paperwork {
 
   documents.sort_by(document => document.id[..])
   proof reordered(documents, old documents, pallet_ids_on)
+  proof reordered(documents, old documents, packs_on)
   proof reordered(documents, old documents, cartons_on)
   proof reordered(documents, old documents, lines_on)
   proof reordered(documents, old documents, trailers_on)
@@ -137,6 +144,7 @@ fn allocation_rank(carton: Carton) -> Str {
 
 fn Paperwork.joined(take documents: List<Document>) -> Paperwork {
   claim result.pallets == (old documents).flat_map(pallet_ids_on)
+  claim result.packs == (old documents).flat_map(packs_on)
   claim result.cartons == (old documents).flat_map(cartons_on)
   claim result.lines == (old documents).flat_map(lines_on)
   claim result.trailers == (old documents).flat_map(trailers_on)
@@ -147,9 +155,12 @@ fn Paperwork.joined(take documents: List<Document>) -> Paperwork {
   var paperwork = Paperwork {}
   for document in take documents {
     match take document.contents {
-      :notice(pallets) => for pallet in take pallets {
-        paperwork.pallets.push(pallet.id)
-        paperwork.cartons.append(pallet.cartons)
+      :notice(notice) => {
+        paperwork.packs.append(notice.packs)
+        for pallet in take notice.pallets {
+          paperwork.pallets.push(pallet.id)
+          paperwork.cartons.append(pallet.cartons)
+        }
       }
       :invoice(lines) => paperwork.lines.append(lines)
       :repacking(record) => {
@@ -166,16 +177,20 @@ fn Paperwork.joined(take documents: List<Document>) -> Paperwork {
 }
 
 spec fn pallets_on(document: Document) -> [Pallet] {
-  if document.contents is :notice(pallets) { pallets } else { [] }
+  if document.contents is :notice(notice) { notice.pallets } else { [] }
 }
 
 spec fn pallet_ids_on(document: Document) -> [Text] {
   pallets_on(document).map(pallet => pallet.id)
 }
 
+spec fn packs_on(document: Document) -> [NoticePack] {
+  if document.contents is :notice(notice) { notice.packs } else { [] }
+}
+
 spec fn cartons_on(document: Document) -> [Carton] {
   match document.contents {
-    :notice(pallets) => pallets.flat_map(pallet => pallet.cartons)
+    :notice(notice) => notice.pallets.flat_map(pallet => pallet.cartons)
     :repacking(record) => record.new_cartons
     :invoice(_) | :trailer(_) => []
   }
@@ -220,9 +235,9 @@ fn check_names(documents: [Document]) {
     prove (earlier + pallets_on(document)).is_prefix_of(documents.flat_map(pallets_on))
     document_names.add(document.kind, document.id, document.source)
     match document.contents {
-      :notice(pallets) => for at, pallet in pallets {
-        invariant pallet_names.are_of(earlier + pallets[..at])
-        invariant (earlier + pallets[..at]).all_distinct(each => each.id)
+      :notice(notice) => for at, pallet in notice.pallets {
+        invariant pallet_names.are_of(earlier + notice.pallets[..at])
+        invariant (earlier + notice.pallets[..at]).all_distinct(each => each.id)
 
         pallet_names.add("pallet", pallet.id, pallet.source)
       }

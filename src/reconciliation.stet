@@ -6,6 +6,7 @@ import ./freight { Article, Carton, Pieces, pieces_held, pieces_in }
 import ./holding { HeldPallet }
 import ./ledger { Ledger }
 import ./loading { EmptyPallet, Load }
+import ./pack_sizes
 import ./packing { Heading, PackingLine, is_in_load, pieces_listed, pieces_loaded, pieces_marked }
 import ./paperwork { Paperwork }
 import ./repeats { Repeat }
@@ -33,6 +34,11 @@ pub fn reconcile(paperwork: Paperwork) -> Reconciliation {
 
   // **Paperwork is refused just when it contradicts itself.**
   claim succeeds == is_consistent(paperwork)
+
+  // **No list comes from a transfer whose unit contradicts its `from` carton's notice.**
+  claim if succeeds {
+    pack_sizes.units_agree(paperwork.transfers, paperwork.cartons, paperwork.packs)
+  }
 
   // **Every carton, received or new, ends up on exactly one trailer, or remains at the dock.**
   claim if succeeds {
@@ -310,8 +316,12 @@ fn repacked(paperwork: Paperwork) -> (List<Carton>, Map<Text, List<Recount>>) {
     }
   }
 
-  // Transfers take no notice of pallets, or moves of items, so they needn't be interleaved.
   var floor = Dock.receive(paperwork.cartons)
+
+  // This comes first, since a wrong size could also overdraw a carton, which would hide the cause.
+  pack_sizes.check_units(paperwork.transfers, floor.cartons, paperwork.packs)
+
+  // Transfers take no notice of pallets, or moves of items, so they needn't be interleaved.
   recounts = floor.transfer(paperwork.transfers)
   spec refilled = floor.cartons.values()
   proof dock.refilling_keeps_pieces(refilled, ledger_of(paperwork))
@@ -356,6 +366,7 @@ pub spec fn is_consistent(paperwork: Paperwork) -> Bool {
 spec fn can_repack(paperwork: Paperwork) -> Bool {
   opaque
   paperwork.cartons.all_distinct(carton => carton.id)
+    and pack_sizes.units_agree(paperwork.transfers, paperwork.cartons, paperwork.packs)
     and ledger_of(paperwork).is_sound()
     and dock.can_follow(paperwork.cartons, paperwork.moves)
     and dock.none_is_early(paperwork.cartons, paperwork.moves)

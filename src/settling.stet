@@ -1,6 +1,7 @@
 // Works out what the cartons hold once pieces have been transferred between them.
 import ./freight { Article, Carton, Country, Pieces, pieces_in, pieces_of }
 import ./ledger as ledgers { Ledger, gain, is_meant }
+import ./pack_sizes { PackSize }
 import ./refusal { Refusal, Source }
 import ./tally { Tally }
 
@@ -14,6 +15,8 @@ pub data Transfer {
   sku: Text,
   origin: Country,
   pieces: Pieces,
+  unit: Text,
+  unit_size: PackSize,  // by the transfer's own record
   source: Source,
 }
 

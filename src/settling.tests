@@ -10,6 +10,8 @@ fn send(pieces: Pieces, from: Str, to: Str, at: Int = 5, invoice: Text? = "I1") 
     sku: "BOLT",
     origin: "MX",
     pieces,
+    unit: "piece",
+    unit_size: 1,
     source: on_line(1),
   }
 }

@@ -7,14 +7,19 @@ n=${TRANSFERS:-100000}  # even
 echo '<trailer id="T"><pallet id="P"/></trailer>' > trailer.xml
 
 # Takes the exit code to expect, and awk code to run for each i below n. That code puts items in the
-# carton C, starts cartons, and transfers pieces at so many microseconds past the hour.
+# carton C, gives the size of a box on the notice and on the record, starts cartons, and transfers
+# pieces at so many microseconds past the hour.
 try() {
   shape=$2
   awk -v n="$n" '
-    function goods(sku, quantity, invoice) {
-      return "sku=\"" sku "\" quantity=\"" quantity "\" unit=\"piece\" origin=\"MX\"" \
-        (invoice == "" ? "" : " invoice=\"" invoice "\"")
+    function goods(sku, quantity, invoice, unit) {
+      return "sku=\"" sku "\" quantity=\"" quantity "\" unit=\"" (unit == "" ? "piece" : unit) \
+        "\" origin=\"MX\"" (invoice == "" ? "" : " invoice=\"" invoice "\"")
     }
+    function pack(sku, size) {
+      return "<pack sku=\"" sku "\" unit=\"box\" contains=\"" size "\" of=\"piece\"/>"
+    }
+    function box(sku, on_notice, on_record) { boxes[sku] = on_notice; print pack(sku, on_record) }
     function at(time) { return sprintf("at=\"2027-01-07T14:00:00.%06dZ\"", time) }
     function item(held) { print "<item " held "/>" > "notice.xml" }
     function start(id) { print "<new-carton " at(0) " id=\"" id "\" pallet=\"P\"/>" }
@@ -27,7 +32,9 @@ try() {
       print "<repacking id=\"R\">"
       for (i = 0; i < n; i++) { '"$shape"' }
       print "</repacking>"
-      print "</carton></pallet></shipping-notice>" > "notice.xml"
+      print "</carton></pallet>" > "notice.xml"
+      for (sku in boxes) print pack(sku, boxes[sku]) > "notice.xml"
+      print "</shipping-notice>" > "notice.xml"
     }' > repacking.xml
 
   rm -rf lists
@@ -73,6 +80,12 @@ tr -d , < printed | grep -q "^REPEATED TRANSFER: 1 piece .* counted $n times$"
 try 1 'item(goods("S" i % (n / 2), 1)); transfer(0, "C", "D", goods("S" i % (n / 2), 1))'
 expect $((n / 2)) '^REPEATED TRANSFER: 1 piece .* counted 2 times$'
 grep '^REPEATED TRANSFER' printed | LC_ALL=C sort -cu
+
+# Each SKU leaves in a box of its own, and the last one has another size on the record.
+try 2 'box("S" i, 3, i + 1 < n ? 3 : 2)
+  item(goods("S" i, 3)); transfer(0, "C", "D", goods("S" i, 1, "I", "box"))'
+expect 1 "repacking.xml:$((2 * n + 1)): a box of S$((n - 1)) is 2 pieces here, but 3 pieces "
+[ ! -e lists ]
 
 # The largest quantity goes out many times, and all but one piece comes back.
 try 2 'if (i < n / 2) transfer(0, "C", "D", goods("S", "9223372036854775807", "I"))
