@@ -591,6 +591,29 @@ test "a held pallet follows the repacked cartons, and its surplus is still flagg
   })
 }
 
+test "a held pallet says how many of its pieces the customer was to get" with scenarios {
+  printed = """
+    Trailer T1: 1 pallet, 1 carton, 7 pieces
+    At the dock: 1 pallet, 1 carton, 5 pieces
+    Repacked: carton C1 (trailer T1) now holds 7 pieces of BOLT from MX for invoice INV-1 (was 12)
+    Repacked: carton X1 (the dock) now holds 5 pieces of BOLT from MX for invoice INV-1 (was 0)
+    Held: pallet HOLD stays at the dock with 1 carton, 5 pieces, including 3 invoiced pieces (return to supplier)
+
+    SURPLUS: 2 pieces of BOLT from MX, beyond invoice INV-1 (the dock, carton X1)
+
+    """
+  with_tool(() => {
+    write_freight([pallet("P1", bolts("C1", 12))], invoiced: 10)
+    write_record("SHIFT-1", [
+      new_carton("X1", "HOLD"),
+      transfer("C1", "X1", goods(5), "14:05:00Z"),
+      hold("HOLD", "return to supplier"),
+    ])
+    expect run_command("--out lists notice invoice SHIFT-1 t1")
+      == CommandResult { exit_code: 1, stdout: printed }
+  })
+}
+
 test "held pallets go by id as text, and a forgotten one is still flagged" with scenarios {
   pallets = [
     pallet("P1", bolts("C1", 10)),
@@ -601,8 +624,8 @@ test "held pallets go by id as text, and a forgotten one is still flagged" with 
   printed = """
     Trailer T1: 1 pallet, 1 carton, 10 pieces
     At the dock: 3 pallets, 4 cartons, 1,241 pieces
-    Held: pallet P10 stays at the dock with 1 carton, 1 piece (wet & torn)
-    Held: pallet P2 stays at the dock with 2 cartons, 1,200 pieces (customs exam)
+    Held: pallet P10 stays at the dock with 1 carton, 1 piece, including 1 invoiced piece (wet & torn)
+    Held: pallet P2 stays at the dock with 2 cartons, 1,200 pieces, including 1,200 invoiced pieces (customs exam)
 
     LEFT AT THE DOCK: pallet P3 is on no trailer list, and holds 1 carton, 40 pieces
 
@@ -620,7 +643,7 @@ test "a hold covers what's on its pallet at the end, and hides no flag" with sce
   printed = """
     Trailer T1: 1 pallet, 1 carton, 20 pieces
     At the dock: 1 pallet, 2 cartons, 11 pieces
-    Held: pallet P2 stays at the dock with 2 cartons, 11 pieces (check origin)
+    Held: pallet P2 stays at the dock with 2 cartons, 11 pieces, including 7 invoiced pieces (check origin)
 
     SHORTAGE: 3 pieces of BOLT from MX didn't arrive, of 10 on invoice INV-1 line 2
     ORIGIN MISMATCH: 4 pieces of HINGE from CN, where invoice INV-1 line 1 declares MX (the dock, carton C1)
@@ -705,11 +728,12 @@ test "a held pallet that was emptied leaves nothing to flag" with scenarios {
 }
 
 test "a held carton, even an empty one, keeps a run from exit code 0" with scenarios {
-  (carton, pieces) = each((bolts("C2", 5), 5), (carton_of("C2", []), 0))
+  (carton, pieces, invoiced) =
+    each((bolts("C2", 5), 5, ", including 5 invoiced pieces"), (carton_of("C2", []), 0, ""))
   printed = """
     Trailer T1: 1 pallet, 1 carton, 10 pieces
     At the dock: 1 pallet, 1 carton, {pieces} pieces
-    Held: pallet P2 stays at the dock with 1 carton, {pieces} pieces (customs exam)
+    Held: pallet P2 stays at the dock with 1 carton, {pieces} pieces{invoiced} (customs exam)
 
     ON HOLD: only held cartons stay at the dock, and nothing else needs attention
 

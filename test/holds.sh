@@ -46,7 +46,7 @@ expect() {
 }
 
 try 1 ''
-expect $((n - n / 10)) '^Held: pallet H.* 1 carton, 1 piece (exam)$'
+expect $((n - n / 10)) '^Held: pallet H.* 1 carton, 1 piece, including 1 invoiced piece (exam)$'
 expect $((n / 10)) '^Held: pallet h.* 0 cartons, 0 pieces (exam)$'
 expect $((n / 10)) '^LEFT AT THE DOCK: pallet H[0-9]*0 '
 expect $((n / 10)) '^LEFT AT THE DOCK'
