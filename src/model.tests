@@ -254,15 +254,22 @@ fn Model.repacked(self) -> List<Text> {
   lines
 }
 
-fn Model.contents(self, pallet: Pallet) -> Text {
+fn Model.pieces_on(self, pallet: Pallet) -> List<Piece> {
   ids = @cartons.filter(carton => carton.pallet == pallet).map(carton => carton.id)
-  "{counted(ids.size, "carton")}, {counted(@pieces.count(piece => ids.has(piece.carton)), "piece")}"
+  @pieces.filter(piece => ids.has(piece.carton))
+}
+
+fn Model.contents(self, pallet: Pallet) -> Text {
+  cartons = @cartons.count(carton => carton.pallet == pallet)
+  "{counted(cartons, "carton")}, {counted(@pieces_on(pallet).size, "piece")}"
 }
 
 fn Model.held(self) -> List<Text> {
   Pallet.all.filter_map(pallet => {
     hold = try @holds.first_where(each => each.pallet == pallet)
-    "Held: pallet {pallet} stays at the dock with {@contents(pallet)} ({hold.reason})"
+    invoiced = @pieces_on(pallet).count(piece => piece.row.fate is :filled(_))
+    note = if invoiced == 0 { "" } else { ", including {counted(invoiced, "invoiced piece")}" }
+    "Held: pallet {pallet} stays at the dock with {@contents(pallet)}{note} ({hold.reason})"
   })
 }
 
@@ -596,6 +603,42 @@ test "holds change no list and no flag on goods, and only an unknown one flags a
   expect held.lists == plain.lists
   expect held.apart_from_holds() == plain.apart_from_holds()
   expect held.has_flags == (plain.has_flags or unknown_holds(world, moves, sound).size > 0)
+}
+
+// Adds up the numbers that come straight after `label`.
+fn total_after(label: Str, lines: [Text]) -> Int {
+  lines.sum(line => {
+    rest = line.cut_text(label).1 else return 0
+    rest.cut(' ').0.to_int() else panic("no number")
+  })
+}
+
+// Adds up the rows that have an invoice line's number.
+fn Page.pieces_invoiced(self) -> Int {
+  @lines.sum(line => {
+    [_, number, _, _, pieces] = line.words().list() else return 0
+    if number.to_int() is none { 0 } else { pieces.to_int() else panic("no number") }
+  })
+}
+
+test "the report tells of every invoiced piece that doesn't leave on a trailer" (
+  day: World,
+  seed: u64,
+) {
+  // Every carton has goods that are invoiced, and every pallet that stays is held.
+  var world = copy day, rng = random.new(seed)
+  world.lines = world.cartons.filter_map(carton => carton.items.first())
+  var rework = rework_model.sound_rework(world, edit rng)
+  holds = Pallet.all.map(pallet => Hold { pallet, reason: :extras, record: :r1 })
+  rework.holds = sound_holds(world, holds)
+
+  printed = actual(world.documents(world.moves(), rework))
+  shipped =
+    printed.lists.filter(list => list.name != "dock.txt").sum(list => list.pieces_invoiced())
+  told = ["SHORTAGE: ", "ORIGIN MISMATCH: ", "including "].sum(
+    label => total_after(label, printed.report)
+  )
+  expect shipped + told == world.lines.sum(line => line.pieces(invoice_box))
 }
 
 fn expect_as_modeled(world: World, moves: [Move], rework: Rework = Rework {}) {
