@@ -1,6 +1,7 @@
 // Pallets that are kept at the dock on purpose.
 import ./freight { Carton }
 import ./loading { LoadedPallet, Trailer }
+import ./packing { PackingLine, pieces_invoiced_from }
 import ./refusal { Refusal, Source }
 
 // A hold has no time. It covers whatever is on its pallet at the end.
@@ -69,6 +70,18 @@ pub fn held_pallets(cartons: [Carton], holds: [Hold]) -> List<HeldPallet> {
   holds.sorted_by(hold => hold.pallet[..]).map(hold => {
     HeldPallet { id: hold.pallet, reason: hold.reason, cartons: on_pallet[hold.pallet] }
   })
+}
+
+// Returns how many of each pallet's pieces fill invoice lines, and so won't reach their customer.
+pub fn invoiced_pieces(held: [HeldPallet], lines: [PackingLine]) -> List<Int> {
+  claim result.size == held.size
+  claim every at, pallet in held {
+    result[at] == pallet.cartons.sum(carton => pieces_invoiced_from(lines, carton.id))
+  }
+
+  ids = held.flat_map(pallet => pallet.cartons.map(carton => carton.id))
+  by_carton = packing.invoiced_by_carton(lines, ids)
+  held.map(pallet => pallet.cartons.sum(carton => by_carton[carton.id]))
 }
 
 pub spec fn are_held(cartons: [Carton], held: [HeldPallet]) -> Bool {

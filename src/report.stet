@@ -71,12 +71,18 @@ fn repacked(reconciled: Reconciliation) -> Text {
 }
 
 fn held(reconciled: Reconciliation) -> Text {
-  lines = reconciled.held_pallets.map(pallet => {
-    contents = packing_list.contents(pallet.cartons)
-    "Held: pallet {pallet.id} stays at the dock with {contents} ({pallet.reason})\n"
-  })
+  invoiced = holding.invoiced_pieces(reconciled.held_pallets, reconciled.packing_lines)
+  var text = ""
+  for at, pallet in reconciled.held_pallets {
+    var contents = packing_list.contents(pallet.cartons)
+    if invoiced[at] > 0 {
+      contents.add(", including {invoiced[at].with_noun("invoiced piece")}")
+    }
 
-  lines.join("")
+    text.add("Held: pallet {pallet.id} stays at the dock with {contents} ({pallet.reason})\n")
+  }
+
+  text
 }
 
 fn shortages(reconciled: Reconciliation) -> List<Text> {
