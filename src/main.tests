@@ -790,6 +790,37 @@ test "a hold needs a reason" with scenarios {
   })
 }
 
+test "a reason may be wrapped over several lines" with scenarios {
+  printed = """
+    Trailer T1: 1 pallet, 1 carton, 10 pieces
+    At the dock: 1 pallet, 1 carton, 5 pieces
+    Held: pallet P2 stays at the dock with 1 carton, 5 pieces, including 5 invoiced pieces (customs exam,   bay 4)
+
+    ON HOLD: only held cartons stay at the dock, and nothing else needs attention
+
+    """
+  with_tool(() => {
+    write_two_pallets()
+    write_record("SHIFT-1", [hold("P2", "customs\nexam,\r\n  bay\t4")])
+    expect run_command("--out lists notice invoice SHIFT-1 t1")
+      == CommandResult { exit_code: 1, stdout: printed }
+  })
+}
+
+test "a reference to a line break is still refused, at its true line" with scenarios {
+  with_tool(() => {
+    write_two_pallets()
+    write_record("SHIFT-1", [
+      hold("P1", "customs\nexam"),
+      hold("P2", "wet&#10;Nothing is flagged."),
+    ])
+    expect run_command("--out lists notice invoice SHIFT-1") == CommandResult {
+      exit_code: 2,
+      stderr: "loadmatch: SHIFT-1:4: reason has a control character\n",
+    }
+  })
+}
+
 test "input that can't be used gives exit code 2, and no lists" with scenarios {
   (files, message) = each(
     ("notice t1 t2", "t2:1: pallet P1 is already listed for trailer T1"),
