@@ -126,6 +126,47 @@ test "a reference is read as its own character, or refused if there's none" (dra
   expect Char.of(u32(code)) is some(char) and root.attributes[0].value == "&#xD800;{char}"
 }
 
+// Something in an attribute's value, and what section 3.3.3 of XML 1.0 makes of it.
+table Fragment | written: Str | meant: Str | breaks: Int {
+  letter       | "é"          | "é"        | 0
+  quote        | "\""         | "\""       | 0
+  bracket      | ">"          | ">"        | 0
+  space        | " "          | " "        | 0
+  tab          | "\t"         | " "        | 0
+  lf           | "\n"         | " "        | 1
+  cr_lf        | "\r\n"       | " "        | 1
+  cr           | "\rx"        | " x"       | 1  // The letter keeps it apart from an LF.
+  cr_cr_lf     | "\r\r\n"     | "  "       | 2
+  tab_code     | "&#9;"       | "\t"       | 0
+  lf_code      | "&#10;"      | "\n"       | 0
+  cr_code      | "&#xD;"      | "\r"       | 0
+}
+
+fn written(value: [Fragment]) -> Text { value.map(fragment => fragment.written).join("") }
+
+fn meant(value: [Fragment]) -> Text { value.map(fragment => fragment.meant).join("") }
+
+test "typed tabs and line breaks are spaces in a value, and lines are still counted" (
+  first: List<Fragment>,
+  second: List<Fragment>,
+) {
+  start = "<a><!-- it's\n--><b x='{written(first)}'\n y='{written(second)}'/>"
+  line = 3 + (first + second).sum(fragment => fragment.breaks)
+  [b, c] = Xml.parse("{start}<c/></a>", 3).children else panic("not two children")
+  expect b.attributes.map(attribute => attribute.value) == [meant(first), meant(second)]
+  expect (b.line, c.line) == (2, line)
+
+  expect refusal("{start}<c x='1' x='\n'/></a>") == "{line}: <c> has the attribute x twice"
+  expect refusal("{start}<c x='\n<\n'/></a>") == "{line + 1}: unescaped < inside quoted string"
+  expect refusal("{start}\n\ntext\n</a>") == "{line + 2}: there's text outside a tag"
+  expect refusal("{start}<![CDATA[\ntext]]></a>") == "{line + 1}: there's text outside a tag"
+}
+
+test "a namespace's name is read like any other value" (name: List<Fragment>) {
+  expect refusal("<a xmlns:n='urn:{written(name)}' n:x='1'/>")
+    == "1: <a> can't have the attribute \{urn:{meant(name)}}x"
+}
+
 test "the depth is limited" {
   expect refusal("<a><a><a/></a></a>") == "accepted"
   expect refusal("<a>".repeat(100_000)) == "1: elements are nested more than 3 deep"
