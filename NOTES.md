@@ -82,6 +82,7 @@ None.
 - A DOCTYPE, text between tags, and an XML declaration that doesn't come first are refused.
 - Only the first reason for refusing a run is reported, with its file and line. For a pallet that's
   listed twice, that's the line where the trailer list starts.
+- As in XML's standard, a CR by itself is a line break, both in a value and when lines are counted.
 - In a list's file name, the trailer's id is percent-encoded. If the name would then have more than
   255 bytes, the trailer list is refused.
 - The output folder is put in place whole, so it can't be `.` or a link. Its parent has to exist. An

@@ -26,14 +26,15 @@ func Parse(document []byte, maxDepth Int) (Element, error) {
 	if err != nil {
 		return Element{}, err
 	}
+	text, breaks := flatten(text)
 	decoder := xml.NewDecoder(bytes.NewReader(text))
 	decoder.CharsetReader = func(_ string, converted io.Reader) (io.Reader, error) { return converted, nil }
 	declarationEnd := int64(len(declarationPattern.Find(text)))
 
 	var tree treeBuilder
 	for {
-		line, _ := decoder.InputPos()
 		start := decoder.InputOffset()
+		line := breaks.lineAt(start)
 		token, err := decoder.Token()
 		if err == io.EOF {
 			if tree.root == nil {
@@ -44,6 +45,11 @@ func Parse(document []byte, maxDepth Int) (Element, error) {
 		if _, isTag := token.(xml.StartElement); isTag {
 			err = checkReferences(text[start:decoder.InputOffset()])
 		}
+		if _, isText := token.(xml.CharData); isText {
+			// Stray text is blamed where it begins, after any blank lines.
+			written := bytes.TrimPrefix(text[start:decoder.InputOffset()], []byte("<![CDATA["))
+			line = breaks.lineAt(decoder.InputOffset() - int64(len(bytes.TrimLeft(written, " "))))
+		}
 		if isDeclaration(token) && decoder.InputOffset() > declarationEnd {
 			err = errors.New("an XML declaration has to come first")
 		}
@@ -51,9 +57,35 @@ func Parse(document []byte, maxDepth Int) (Element, error) {
 			err = tree.add(token, line, maxDepth)
 		}
 		if err != nil {
-			return Element{}, malformed(err, line)
+			return Element{}, malformed(err, line, breaks.lineAt(decoder.InputOffset()))
 		}
 	}
+}
+
+// lineBreaks has the offset of each space that was a line break, in order.
+type lineBreaks []int64
+
+func (breaks lineBreaks) lineAt(offset int64) Int {
+	before, _ := slices.BinarySearch(breaks, offset)
+	return before + 1
+}
+
+// flatten makes one space of each tab and line break, as XML requires inside an attribute. That has
+// to come before decoding, after which they can't be told from references such as &#10;. Outside an
+// attribute, a space means the same as they do.
+func flatten(text []byte) ([]byte, lineBreaks) {
+	flat := bytes.ReplaceAll(text, []byte("\r\n"), []byte("\n"))
+	var breaks lineBreaks
+	for offset, character := range flat {
+		switch character {
+		case '\n', '\r':
+			breaks = append(breaks, int64(offset))
+			flat[offset] = ' '
+		case '\t':
+			flat[offset] = ' '
+		}
+	}
+	return flat, breaks
 }
 
 type treeBuilder struct {
@@ -85,9 +117,8 @@ func (tree *treeBuilder) add(token xml.Token, line, maxDepth Int) error {
 			tree.open[last-1].Children = append(tree.open[last-1].Children, element)
 		}
 	case xml.CharData:
-		if text := bytes.TrimLeft(token, " \t\r\n"); len(text) > 0 {
-			blankLines := bytes.Count(token[:len(token)-len(text)], []byte("\n"))
-			return Malformed{line + blankLines, "there's text outside a tag"}
+		if len(bytes.TrimLeft(token, " \t\r\n")) > 0 {
+			return errors.New("there's text outside a tag")
 		}
 	case xml.Directive:
 		// A DOCTYPE can give attributes default values, which the decoder wouldn't apply.
@@ -177,15 +208,13 @@ func toUTF8(document []byte) ([]byte, error) {
 	return nil, Malformed{1, "the encoding has to be UTF-8, US-ASCII or ISO-8859-1"}
 }
 
-func malformed(err error, line Int) Malformed {
-	var located Malformed
+// malformed blames a syntax error on the line that the decoder had reached, and any other error on
+// its token's line.
+func malformed(err error, line, reached Int) Malformed {
 	var syntax *xml.SyntaxError
-	switch {
-	case errors.As(err, &located):
-		return located
-	case errors.As(err, &syntax):
+	if errors.As(err, &syntax) {
 		// The decoder's message may quote bytes that aren't text.
-		return Malformed{syntax.Line, strings.ToValidUTF8(syntax.Msg, "\uFFFD")}
+		return Malformed{reached, strings.ToValidUTF8(syntax.Msg, "\uFFFD")}
 	}
 	return Malformed{line, strings.ToValidUTF8(err.Error(), "\uFFFD")}
 }
