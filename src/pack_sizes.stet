@@ -1,5 +1,6 @@
 // Converts quantities in boxes, cases and the like to pieces. Each document has its own pack sizes,
-// since two suppliers rarely mean the same by a "case".
+// since two suppliers rarely mean the same by a "case". But a transfer has to mean the same by its
+// unit as the notice of the carton that it takes from.
 import ./freight { Carton, Pieces }
 import ./node { Node }
 import ./refusal { Refusal }

@@ -38,6 +38,8 @@ pub fn Paperwork.unknown_holds(self) -> List<Text> {
   }
 
   claim every at in 1..result.size { result[at - 1] < result[at] }
+
+  // holds_change_nothing_else relies on this, to know that a run with no holds has no such flag.
   claim result.size <= @holds.size
 
   var unknown = Set.of(@holds.map(hold => hold.pallet))

@@ -255,6 +255,12 @@ pub fn reconcile(paperwork: Paperwork) -> Reconciliation {
       == allocation.pieces_mismatched(allocated.shares, at)
   }
 
+  prove every article: Article {
+    pieces_listed(packing_lines, :everywhere, article) == pieces_held(paperwork.cartons, article)
+  } by {
+    prove pieces_loaded(loads, :everywhere, article) == pieces_held(cartons, article)
+  }
+
   // Each line was flagged only as a last resort, so each article is matched as far as it can be.
   prove every line in packing_lines {
     is_truthful(line.heading, paperwork.lines)

@@ -43,6 +43,8 @@ pub fn find(transfers: [Transfer]) -> List<Repeat> {
   claim result.is_empty() == has_none(transfers)
 
   var groups = transfers.group_by(scan_of).entry_list()
+
+  // Transfers are alike just when they have the same scan, so each group is one set of them.
   prove every transfer in transfers {
     times_given(transfer, transfers)
       == transfers.filter(each => scan_of(each) == scan_of(transfer)).size
