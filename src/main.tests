@@ -2,41 +2,47 @@
 import server/scenarios {
   CommandResult, check_all_or_nothing, check_concurrent, read_file, run_command, write_file,
 }
+import ./markup {
+  bolts, carton, goods, hold, invoice, move, new_carton, notice, pack, pallet, record, trailer,
+  transfer,
+}
 
-const notice = """
-  <shipping-notice id="N1" invoice="I1">
-    <pallet id="P1">
-      <carton id="C1"><item sku="BOLT" quantity="5" unit="piece" origin="MX"/></carton>
-    </pallet>
-  </shipping-notice>
-  """
-const invoice = """
-  <invoice id="I1"><line number="1" sku="BOLT" quantity="5" unit="piece" origin="MX"/></invoice>
-  """
-const second_notice = """
-  <shipping-notice id="N2" invoice="I1">
-    <pallet id="P2"><carton id="C1"/></pallet>
-  </shipping-notice>
-  """
-const repacking = """
-  <repacking id="R1">
-    <move at="2027-01-07T08:00:00Z" carton="C1" from="P2" to="P3"/>
-  </repacking>
-  """
-
+// The machine starts with the files notice, invoice and t1, which agree: the carton C1 brings 10
+// bolts on the pallet P1, which the trailer T1 takes. A test replaces those that it needs to.
 fn with_tool(scene: fn()) {
-  files: List<(Str, [u8])> = [
-    ("notice", notice),
-    ("invoice", invoice),
-    ("t1", "<trailer id='T1'><pallet id='P1'/></trailer>"),
-    ("t2", "<trailer id='T2'><pallet id='P1'/></trailer>"),
-  ]
-  scenarios.run(main, autostart: false, files: files, scene)
+  scenarios.run(main, autostart: false, () => {
+    write_freight([pallet("P1", bolts("C1", 10))], invoiced: 10)
+    write_trailer(1, ["P1"])
+    scene()
+  })
+}
+
+fn write_notice(elements: [Text]) { write_file("notice", notice("ASN-1", elements)) }
+
+fn write_invoice(billed: [Text]) { write_file("invoice", invoice("INV-1", billed)) }
+
+// The invoice is for so many bolts.
+fn write_freight(elements: [Text], invoiced: Int) {
+  write_notice(elements)
+  write_invoice([goods(invoiced)])
+}
+
+// The invoice matches, and T1 takes only the first.
+fn write_two_pallets() {
+  write_freight([pallet("P1", bolts("C1", 10)), pallet("P2", bolts("C2", 5))], invoiced: 15)
+}
+
+// The file is named for the record.
+fn write_record(id: Str, elements: [Text]) { write_file(id, record(id, elements)) }
+
+// The trailer T1's file is t1, and so on.
+fn write_trailer(number: Int, pallets: [Text]) {
+  write_file("t{number}", trailer("T{number}", pallets))
 }
 
 test "paperwork that matches gives lists, a report and exit code 0" with scenarios {
   printed = """
-    Trailer T1: 1 pallet, 1 carton, 5 pieces
+    Trailer T1: 1 pallet, 1 carton, 10 pieces
     At the dock: 0 pallets, 0 cartons, 0 pieces
 
     Nothing is flagged.
@@ -57,67 +63,6 @@ test "a flag gives exit code 1, and the lists are still written" with scenarios 
   })
 }
 
-// The attributes that an item, a line and a transfer share.
-fn goods(pieces: Int, sku: Str = "BOLT", origin: Str = "MX", billed_on: Str? = none) -> Text {
-  named = if billed_on is some(id) { " invoice='{id}'" } else { "" }
-  "sku='{sku}' quantity='{pieces}' unit='piece' origin='{origin}'{named}"
-}
-
-fn carton_of(id: Str, items: [Text]) -> Text {
-  "<carton id='{id}'>{items.map(item => "<item {item}/>").join("")}</carton>"
-}
-
-fn bolts(carton: Str, pieces: Int) -> Text { carton_of(carton, [goods(pieces)]) }
-
-fn pallet(id: Str, cartons: Str = "") -> Text { "<pallet id='{id}'>{cartons}</pallet>" }
-
-fn move(carton: Str, from: Str, to: Str, time: Str = "14:00:00Z") -> Text {
-  "<move at='2027-01-07T{time}' carton='{carton}' from='{from}' to='{to}'/>"
-}
-
-fn new_carton(id: Str, on_pallet: Str, time: Str = "14:00:00Z") -> Text {
-  "<new-carton at='2027-01-07T{time}' id='{id}' pallet='{on_pallet}'/>"
-}
-
-fn transfer(from: Str, to: Str, taken: Str, time: Str = "14:00:00Z") -> Text {
-  "<transfer at='2027-01-07T{time}' from='{from}' to='{to}' {taken}/>"
-}
-
-fn hold(id: Str, reason: Str = "customs exam") -> Text { "<hold pallet='{id}' reason='{reason}'/>" }
-
-fn pack(unit: Str, contains: Int, of: Str = "piece") -> Text {
-  "<pack sku='BOLT' unit='{unit}' contains='{contains}' of='{of}'/>"
-}
-
-fn packed(quantity: Int, unit: Str) -> Text { goods(quantity).replace("piece", unit) }
-
-fn invoice_for(id: Str, billed: [Text]) -> Text {
-  lines = List.filled_by(billed.size, at => "<line number='{at + 1}' {billed[at]}/>")
-  "<invoice id='{id}'>{lines.join("")}</invoice>"
-}
-
-fn write_notice(pallets: [Text]) {
-  write_file(
-    "notice",
-    "<shipping-notice id='ASN-1' invoice='INV-1'>{pallets.join("")}</shipping-notice>",
-  )
-}
-
-// Replaces the files notice and invoice. The invoice is for so many bolts.
-fn write_freight(pallets: [Text], invoiced: Int) {
-  write_notice(pallets)
-  write_file("invoice", invoice_for("INV-1", [goods(invoiced)]))
-}
-
-// The file is named for the record, and its first element is on line 2.
-fn write_record(id: Str, elements: [Text]) {
-  write_file(id, "<repacking id='{id}'>\n{elements.join("\n")}\n</repacking>")
-}
-
-fn write_trailer(pallets: [Text]) {
-  write_file("t1", "<trailer id='T1'>{pallets.map(id => pallet(id)).join("")}</trailer>")
-}
-
 test "freight whose trailer list was forgotten is flagged" with scenarios {
   printed = """
     At the dock: 1 pallet, 1 carton, 10 pieces
@@ -126,7 +71,6 @@ test "freight whose trailer list was forgotten is flagged" with scenarios {
 
     """
   with_tool(() => {
-    write_freight([pallet("P1", bolts("C1", 10))], invoiced: 10)
     expect run_command("--out lists notice invoice")
       == CommandResult { exit_code: 1, stdout: printed }
   })
@@ -143,7 +87,7 @@ test "a carton that's moved to a mistyped pallet is flagged" with scenarios {
   with_tool(() => {
     write_freight([pallet("P1", bolts("C1", 10) + bolts("C2", 5))], invoiced: 15)
     write_record("SHIFT-1", [move("C1", "P1", "P9"), move("C2", "P1", "P09")])
-    write_trailer(["P9"])
+    write_trailer(1, ["P9"])
     expect run_command("--out lists notice invoice SHIFT-1 t1")
       == CommandResult { exit_code: 1, stdout: printed }
   })
@@ -154,8 +98,8 @@ test "pallets at the dock are flagged last and by id, whatever their cartons hol
     pallet("P1", bolts("C1", 10)),
     pallet("P2", bolts("C2", 1000) + bolts("C3", 200)),
     pallet("P3"),
-    pallet("P10", "<carton id='C4'/>"),
-    pallet("HOLD", bolts("C5", 1).replace("BOLT", "NUT")),
+    pallet("P10", carton("C4")),
+    pallet("HOLD", carton("C5", [goods(1, "NUT")])),
   ]
   printed = """
     Trailer T1: 1 pallet, 1 carton, 10 pieces
@@ -171,7 +115,7 @@ test "pallets at the dock are flagged last and by id, whatever their cartons hol
     """
   with_tool(() => {
     write_freight(pallets, invoiced: 1215)
-    write_trailer(["P1", "P7"])
+    write_trailer(1, ["P1", "P7"])
     expect run_command("--out lists notice invoice t1")
       == CommandResult { exit_code: 1, stdout: printed }
   })
@@ -187,10 +131,9 @@ const all_on_trailer = """
 
 test "two records can move one carton at the same time, in different zones" with scenarios {
   with_tool(() => {
-    write_freight([pallet("P1", bolts("C1", 10))], invoiced: 10)
     write_record("SHIFT-9", [move("C1", "P1", "STAGE")])
     write_record("SHIFT-10", [move("C1", "STAGE", "P9", "08:00:00-06:00")])
-    write_trailer(["P9"])
+    write_trailer(1, ["P9"])
     expect run_command("--out lists notice invoice SHIFT-9 SHIFT-10 t1")
       == CommandResult { stdout: all_on_trailer }
   })
@@ -199,9 +142,8 @@ test "two records can move one carton at the same time, in different zones" with
 test "a carton can go out and back, and then leave, all at the same time" with scenarios {
   moves = [move("C1", "P1", "P9"), move("C1", "SCALE", "P1"), move("C1", "P1", "SCALE")]
   with_tool(() => {
-    write_freight([pallet("P1", bolts("C1", 10))], invoiced: 10)
     write_record("SHIFT-1", moves)
-    write_trailer(["P9"])
+    write_trailer(1, ["P9"])
     expect run_command("--out lists notice invoice SHIFT-1 t1")
       == CommandResult { stdout: all_on_trailer }
   })
@@ -233,7 +175,7 @@ test "moves that fit no order are refused, at one of that carton's moves" with s
   with_tool(() => {
     write_freight([pallet("P1", bolts("C1", 10) + bolts("C2", 5))], invoiced: 15)
     write_record("SHIFT-1", moves)
-    write_trailer(["P9"])
+    write_trailer(1, ["P9"])
     expect run_command("--out lists notice invoice SHIFT-1 t1")
       == CommandResult { exit_code: 2, stderr: "loadmatch: SHIFT-1:{message}\n" }
     expect read_file("lists/report.txt") is none
@@ -242,7 +184,7 @@ test "moves that fit no order are refused, at one of that carton's moves" with s
 
 test "a new carton is counted, listed and flagged like any other" with scenarios {
   printed = """
-    Trailer T1: 1 pallet, 1 carton, 5 pieces
+    Trailer T1: 1 pallet, 1 carton, 10 pieces
     At the dock: 1 pallet, 1 carton, 0 pieces
 
     LEFT AT THE DOCK: pallet HOLD is on no trailer list, and holds 1 carton, 0 pieces
@@ -259,11 +201,11 @@ test "a new carton is counted, listed and flagged like any other" with scenarios
 
 test "a new carton can't have another carton's id" with scenarios {
   (ids, message) = each<(List<Text>, Str)>(
-    (["C2"], "2: carton C2 already appears at notice:1"),
+    (["C2"], "2: carton C2 already appears at notice:4"),
     (["X1", "X1"], "3: carton X1 already appears at SHIFT-1:2"),
   )
   with_tool(() => {
-    write_freight([pallet("P1", bolts("C1", 10) + "<carton id='C2'/>")], invoiced: 10)
+    write_freight([pallet("P1", bolts("C1", 10) + carton("C2"))], invoiced: 10)
     write_record("SHIFT-1", ids.map(id => new_carton(id, "HOLD")))
     expect run_command("--out lists notice SHIFT-1")
       == CommandResult { exit_code: 2, stderr: "loadmatch: SHIFT-1:{message}\n" }
@@ -304,16 +246,16 @@ test "a carton can be emptied, by the case, into one on another trailer" with sc
     """
   with_tool(() => {
     write_notice([
-      pallet("P1", carton_of("C1", [goods(700), goods(500)])),
-      pallet("P2", carton_of("C2", [goods(30, origin: "CN")])),
+      pallet("P1", carton("C1", [goods(700), goods(500)])),
+      pallet("P2", carton("C2", [goods(30, origin: "CN")])),
     ])
-    write_file("invoice", invoice_for("INV-1", [goods(1200), goods(30, origin: "CN")]))
+    write_invoice([goods(1200), goods(30, origin: "CN")])
     write_record("SHIFT-1", [
-      "<pack sku='BOLT' unit='box' contains='50' of='piece'/>",
-      "<pack sku='BOLT' unit='case' contains='4' of='box'/>",
-      transfer("C1", "C2", "sku='BOLT' quantity='6' unit='case' origin='mx'"),
+      pack("box", 50),
+      pack("case", 4, of: "box"),
+      transfer("C1", "C2", goods(6, origin: "mx", unit: "case")),
     ])
-    write_file("t2", "<trailer id='T2'>{pallet("P2")}</trailer>")
+    write_trailer(2, ["P2"])
     expect run_command("--out lists notice invoice SHIFT-1 t1 t2")
       == CommandResult { stdout: printed }
   })
@@ -331,7 +273,6 @@ test "two records can start, fill and move cartons, all at the same time" with s
 
     """
   with_tool(() => {
-    write_freight([pallet("P1", bolts("C1", 10))], invoiced: 10)
     write_record("SHIFT-10", [
       move("X2", "STAGE", "P2", "08:00:00-06:00"),
       transfer("X1", "X2", goods(9, billed_on: "INV-1"), "08:00:00-06:00"),
@@ -341,7 +282,7 @@ test "two records can start, fill and move cartons, all at the same time" with s
       new_carton("X2", "STAGE"),
       new_carton("X1", "P1"),
     ])
-    write_file("t2", "<trailer id='T2'>{pallet("P2")}</trailer>")
+    write_trailer(2, ["P2"])
     expect run_command("--out lists notice invoice SHIFT-10 SHIFT-9 t1 t2")
       == CommandResult { stdout: printed }
   })
@@ -366,9 +307,9 @@ test "repacked cartons are reported by id, but new ones are allocated last" with
   hinges = goods(4, "HINGE", "CN")
   other_bolts = goods(3, billed_on: "INV-2")
   with_tool(() => {
-    write_notice([pallet("P1", carton_of("C1", [hinges, goods(10), other_bolts]))])
-    write_file("i1", invoice_for("INV-1", [goods(7), goods(4, "HINGE")]))
-    write_file("i2", invoice_for("INV-2", [goods(3)]))
+    write_notice([pallet("P1", carton("C1", [hinges, goods(10), other_bolts]))])
+    write_file("i1", invoice("INV-1", [goods(7), goods(4, "HINGE")]))
+    write_file("i2", invoice("INV-2", [goods(3)]))
     write_record("SHIFT-1", [
       new_carton("A2", "P1"),
       new_carton("A10", "P1", "14:01:00Z"),
@@ -384,7 +325,7 @@ test "repacked cartons are reported by id, but new ones are allocated last" with
 
 test "only the cartons that a transfer names have their rows merged and sorted" with scenarios {
   items = [goods(1, "NUT"), goods(2), goods(3)]
-  cartons = carton_of("C1", items) + carton_of("C2", items) + bolts("C3", 4)
+  cartons = carton("C1", items) + carton("C2", items) + bolts("C3", 4)
   rows = """
     Pallet  Carton  Notice  Invoice  SKU   Origin  Pieces
     P1      C1      ASN-1   INV-1    NUT   MX           1
@@ -406,12 +347,12 @@ test "only the cartons that a transfer names have their rows merged and sorted" 
 test "a transfer that breaks a rule is refused at its line" with scenarios {
   (cartons, elements, message) = each<(Text, List<Text>, Str)>(
     (
-      carton_of("C1", [goods(5), goods(20, origin: "CN")]) + bolts("C2", 10),
+      carton("C1", [goods(5), goods(20, origin: "CN")]) + bolts("C2", 10),
       [transfer("C2", "C1", goods(10), "14:01:00Z"), transfer("C1", "C2", goods(6))],
       "carton C1 lacks 1 piece of BOLT from MX for invoice INV-1 at that time",
     ),
     (
-      carton_of("C1", [goods(10), goods(3, billed_on: "INV-2")]) + carton_of("C2", []),
+      carton("C1", [goods(10), goods(3, billed_on: "INV-2")]) + carton("C2"),
       [transfer("C1", "C2", goods(3, billed_on: "INV-2")), transfer("C1", "C2", goods(5))],
       "carton C1 held BOLT from MX under several invoices, so one has to be named",
     ),
@@ -442,10 +383,10 @@ test "a transfer that two records give is counted twice, and flagged" with scena
 
     """
   with_tool(() => {
-    write_freight([pallet("P1", bolts("C1", 5)), pallet("P2", carton_of("C2", []))], invoiced: 5)
+    write_freight([pallet("P1", bolts("C1", 5)), pallet("P2", carton("C2"))], invoiced: 5)
     write_record("SHIFT-1", [transfer("C1", "C2", goods(2))])
     write_record("SHIFT-2", [transfer("C1", "C2", goods(2), "08:00:00-06:00")])
-    write_file("t2", "<trailer id='T2'>{pallet("P2")}</trailer>")
+    write_trailer(2, ["P2"])
     expect run_command("--out lists notice invoice SHIFT-1 SHIFT-2 t1 t2")
       == CommandResult { exit_code: 1, stdout: printed }
   })
@@ -469,32 +410,29 @@ test "each set of like transfers has one flag, and those are sorted as text" wit
 
     """
   (two, ten) = (goods(2, billed_on: "INV-1"), goods(10, billed_on: "INV-1"))
-  pair = "sku='BOLT' quantity='1' unit='pair' origin='MX' invoice='INV-1'"
+  pair = goods(1, unit: "pair", billed_on: "INV-1")
   taken: List<Text> = [
     two,
     ten,
     pair,
     goods(2, billed_on: "INV-2"),
     goods(3, billed_on: "INV-1"),
-    two.replace("MX", "mx"),
+    goods(2, origin: "mx", billed_on: "INV-1"),
     ten,
   ]
   with_tool(() => {
     write_notice([
-      pallet("P1", carton_of("C1", [goods(40), goods(5, billed_on: "INV-2")])),
-      pallet("P2", carton_of("C2", [])),
+      pallet("P1", carton("C1", [goods(40), goods(5, billed_on: "INV-2")])),
+      pallet("P2", carton("C2")),
     ])
-    write_file("i1", invoice_for("INV-1", [goods(40)]))
-    write_file("i2", invoice_for("INV-2", [goods(5)]))
+    write_file("i1", invoice("INV-1", [goods(40)]))
+    write_file("i2", invoice("INV-2", [goods(5)]))
     write_record(
       "SHIFT-1",
-      taken.map(each => transfer("C1", "C2", each, "14:05:00Z")) + [
-        "<pack sku='BOLT' unit='pair' contains='2' of='piece'/>",
-        transfer("C1", "C2", two, "14:05:01Z"),
-        hold("P8", "damaged"),
-      ],
+      taken.map(each => transfer("C1", "C2", each, "14:05:00Z"))
+        + [pack("pair", 2), transfer("C1", "C2", two, "14:05:01Z"), hold("P8", "damaged")],
     )
-    write_trailer(["P1", "P7"])
+    write_trailer(1, ["P1", "P7"])
     expect run_command("--out lists notice i1 i2 SHIFT-1 t1")
       == CommandResult { exit_code: 1, stdout: printed }
   })
@@ -508,7 +446,7 @@ test "sets of like transfers that differ only in time or invoice each get a flag
   first = transfer("C1", "C2", goods(1))
   flag = "REPEATED TRANSFER: 1 piece of BOLT from MX, from carton C1 to C2, counted 2 times\n"
   with_tool(() => {
-    write_freight([pallet("P1", bolts("C1", 5) + carton_of("C2", []))], invoiced: 5)
+    write_freight([pallet("P1", bolts("C1", 5) + carton("C2"))], invoiced: 5)
     write_record("SHIFT-1", [first, other])
     write_record("SHIFT-2", [first, other])
     expect run_command("--out once notice invoice SHIFT-1 t1").exit_code == 0
@@ -521,11 +459,11 @@ test "a transfer is refused if its carton's notice has another size for its unit
   // A box of 5,000 would also overdraw the carton, but the size is what needs mending.
   (size, shown) = each((5, "5 pieces"), (1, "1 piece"), (5000, "5,000 pieces"))
   message = "a box of BOLT is {shown} here, but 50 pieces on carton C1's shipping notice ASN-1"
-  pallets = pallet("P1", carton_of("C1", [packed(2, "box")])) + pallet("P2", carton_of("C2", []))
+  pallets = pallet("P1", carton("C1", [goods(2, unit: "box")])) + pallet("P2", carton("C2"))
   with_tool(() => {
     write_freight([pack("box", 50), pallets], invoiced: 100)
-    write_record("SHIFT-1", [pack("box", size), transfer("C1", "C2", packed(1, "box"))])
-    write_file("t2", "<trailer id='T2'>{pallet("P2")}</trailer>")
+    write_record("SHIFT-1", [pack("box", size), transfer("C1", "C2", goods(1, unit: "box"))])
+    write_trailer(2, ["P2"])
     expect run_command("--out lists notice invoice SHIFT-1 t1 t2")
       == CommandResult { exit_code: 2, stderr: "loadmatch: SHIFT-1:3: {message}\n" }
     expect read_file("lists/report.txt") is none
@@ -544,28 +482,23 @@ test "only the unit that's used is compared, and only for the from carton" with 
     Nothing is flagged.
 
     """
-  first = pallet("P1", carton_of("C1", [packed(3, "case")]))
-  second = pack("case", 30) + pallet("P2", carton_of("C2", [packed(1, "case")]))
+  first = pallet("P1", carton("C1", [goods(3, unit: "case")]))
+  second = pallet("P2", carton("C2", [goods(1, unit: "case")]))
   with_tool(() => {
     write_freight([pack("box", 50), pack("case", 4, of: "box"), first], invoiced: 630)
-    write_file("n2", "<shipping-notice id='ASN-2' invoice='INV-1'>{second}</shipping-notice>")
+    write_file("n2", notice("ASN-2", [pack("case", 30), second]))
     write_record("SHIFT-1", [
       pack("box", 5),
       pack("case", 40, of: "box"),
       new_carton("X1", "P1"),
-      transfer("C1", "C2", packed(1, "case")),
-      transfer("C1", "X1", packed(1, "case")),
-      transfer("X1", "C2", packed(1, "box"), "14:05:00Z"),
+      transfer("C1", "C2", goods(1, unit: "case")),
+      transfer("C1", "X1", goods(1, unit: "case")),
+      transfer("X1", "C2", goods(1, unit: "box"), "14:05:00Z"),
     ])
-    write_file("t2", "<trailer id='T2'>{pallet("P2")}</trailer>")
+    write_trailer(2, ["P2"])
     expect run_command("--out lists notice n2 invoice SHIFT-1 t1 t2")
       == CommandResult { stdout: printed }
   })
-}
-
-// The invoice matches, and t1 takes only P1.
-fn write_two_pallets() {
-  write_freight([pallet("P1", bolts("C1", 10)), pallet("P2", bolts("C2", 5))], invoiced: 15)
 }
 
 test "a held pallet follows the repacked cartons, and its surplus is still flagged" with scenarios {
@@ -651,10 +584,10 @@ test "a hold covers what's on its pallet at the end, and hides no flag" with sce
     """
   with_tool(() => {
     write_notice([
-      pallet("P1", carton_of("C1", [goods(4, "HINGE", "CN")])),
-      pallet("P2", carton_of("C2", [goods(20, "HINGE")]) + bolts("C3", 7)),
+      pallet("P1", carton("C1", [goods(4, "HINGE", "CN")])),
+      pallet("P2", carton("C2", [goods(20, "HINGE")]) + bolts("C3", 7)),
     ])
-    write_file("invoice", invoice_for("INV-1", [goods(24, "HINGE"), goods(10)]))
+    write_invoice([goods(24, "HINGE"), goods(10)])
     write_record("SHIFT-1", [
       hold("P2", "check origin"),
       move("C2", "P2", "P1"),
@@ -729,7 +662,7 @@ test "a held pallet that was emptied leaves nothing to flag" with scenarios {
 
 test "a held carton, even an empty one, keeps a run from exit code 0" with scenarios {
   (carton, pieces, invoiced) =
-    each((bolts("C2", 5), 5, ", including 5 invoiced pieces"), (carton_of("C2", []), 0, ""))
+    each((bolts("C2", 5), 5, ", including 5 invoiced pieces"), (carton("C2"), 0, ""))
   printed = """
     Trailer T1: 1 pallet, 1 carton, 10 pieces
     At the dock: 1 pallet, 1 carton, {pieces} pieces
@@ -769,7 +702,7 @@ test "a trailer can't list a held pallet, even one with no cartons" with scenari
   with_tool(() => {
     write_two_pallets()
     write_record("SHIFT-1", [hold("P7", "damaged"), hold(id)])
-    write_trailer(["P1", id])
+    write_trailer(1, ["P1", id])
     expect run_command("--out lists notice invoice SHIFT-1 t1") == CommandResult {
       exit_code: 2,
       stderr: "loadmatch: SHIFT-1:3: pallet {id} is held, but trailer T1 lists it\n",
@@ -824,16 +757,17 @@ test "a reference to a line break is still refused, at its true line" with scena
 test "input that can't be used gives exit code 2, and no lists" with scenarios {
   (files, message) = each(
     ("notice t1 t2", "t2:1: pallet P1 is already listed for trailer T1"),
-    ("again notice", "again:2: carton C1 already appears at notice:3"),
-    ("notice moves", "moves:2: carton C1 was on pallet P1 at that time, not on P2"),
-    ("moves", "moves:2: carton C1 is on no shipping notice"),
+    ("again notice", "again:3: carton C1 already appears at notice:3"),
+    ("notice SHIFT-1", "SHIFT-1:2: carton C1 was on pallet P1 at that time, not on P2"),
+    ("SHIFT-1", "SHIFT-1:2: carton C1 is on no shipping notice"),
     ("notice broken", "broken:2: unexpected EOF"),
     ("notice absent", "\"absent\": no such file or folder"),
   )
   with_tool(() => {
-    write_file("again", second_notice)
-    write_file("moves", repacking)
-    write_file("broken", "<invoice id='I1'>\n")
+    write_trailer(2, ["P1"])
+    write_file("again", notice("ASN-2", [pallet("P2", carton("C1"))]))
+    write_record("SHIFT-1", [move("C1", "P2", "P3")])
+    write_file("broken", "<invoice id='INV-1'>\n")
     expect run_command("--out lists {files}")
       == CommandResult { exit_code: 2, stderr: "loadmatch: {message}\n" }
     expect read_file("lists/report.txt") is none
@@ -846,13 +780,13 @@ test "the largest quantity is printed in full" with scenarios {
     Trailer T1: 1 pallet, 1 carton, {most} pieces
     At the dock: 0 pallets, 0 cartons, 0 pieces
 
-    SHORTAGE: {most} pieces of NUT from MX didn't arrive, of {most} on invoice I1 line 1
-    SURPLUS: {most} pieces of BOLT from MX, beyond invoice I1 (trailer T1, carton C1)
+    SHORTAGE: {most} pieces of NUT from MX didn't arrive, of {most} on invoice INV-1 line 1
+    SURPLUS: {most} pieces of BOLT from MX, beyond invoice INV-1 (trailer T1, carton C1)
 
     """
   with_tool(() => {
-    write_file("notice", notice.replace("5", "{Int.max_value()}"))
-    write_file("invoice", invoice.replace("5", "{Int.max_value()}").replace("BOLT", "NUT"))
+    write_notice([pallet("P1", bolts("C1", Int.max_value()))])
+    write_invoice([goods(Int.max_value(), "NUT")])
     expect run_command("--out lists notice invoice t1")
       == CommandResult { exit_code: 1, stdout: printed }
   })
@@ -860,7 +794,7 @@ test "the largest quantity is printed in full" with scenarios {
 
 test "one huge SKU can't widen every row of a list" with scenarios {
   with_tool(() => {
-    write_file("notice", notice.replace("BOLT", "B".repeat(20_000)))
+    write_notice([pallet("P1", carton("C1", [goods(10, "B".repeat(20_000))]))])
     ran = run_command("--out lists notice invoice t1")
     expect ran.exit_code == 2
     expect ran.stderr == "loadmatch: notice:3: sku is longer than 256 bytes\n"
@@ -869,7 +803,7 @@ test "one huge SKU can't widen every row of a list" with scenarios {
 
 test "a trailer's id that's too long for a file's name is blamed on its list" with scenarios {
   with_tool(() => {
-    write_file("long", "<trailer id='{"車".repeat(28)}'/>")
+    write_file("long", trailer("車".repeat(28)))
     expect run_command("--out lists notice invoice t1 long") == CommandResult {
       exit_code: 2,
       stderr: "loadmatch: long:1: id is too long for the name of the trailer's file\n",
@@ -882,7 +816,7 @@ test "any trailer's id gets its list, or is refused at its line" with scenarios 
   id = letter.repeat(each(4, 81, 82, 84, 243, 244, 256) / letter.size)
   name = "trailer-{id.percent_encode()}.txt"
   with_tool(() => {
-    write_file("t3", "<trailer id='{id}'/>")
+    write_file("t3", trailer(id))
     ran = run_command("--out lists t3")
     if name.size <= 255 {
       expect ran.exit_code == 0
@@ -906,6 +840,7 @@ test "the folder and a file are required" with scenarios {
 
 test "an earlier run's folder is left alone" with scenarios {
   with_tool(() => {
+    write_trailer(2, ["P1"])
     expect run_command("--out lists notice invoice t1").exit_code == 0
     expect run_command("--out lists notice invoice t2") == CommandResult {
       exit_code: 3,
@@ -922,7 +857,8 @@ test "whatever fails, there's a whole set of lists or none" with scenarios {
 }
 
 test "two runs at once don't mix their lists" with scenarios {
-  with_tool(
-    () => check_concurrent("--out lists notice invoice t1", "--out lists notice invoice t2")
-  )
+  with_tool(() => {
+    write_trailer(2, ["P1"])
+    check_concurrent("--out lists notice invoice t1", "--out lists notice invoice t2")
+  })
 }

@@ -1,4 +1,5 @@
 import ./documents
+import ./markup { bolts, move, new_carton, notice, pallet, record }
 
 // The documents' files are named 0.xml, 1.xml and so on.
 fn gathered(texts: [Text]) -> Paperwork {
@@ -10,44 +11,39 @@ fn why_refused(texts: [Text]) -> Text {
   "accepted"
 }
 
-fn notice(id: Str, pallet: Str, pieces: Int = 1) -> Text {
-  item = "<item sku='A' quantity='{pieces}' unit='piece' origin='MX'/>"
-  "<shipping-notice id='{id}' invoice='I1'><pallet id='{pallet}'><carton id='{id}-C'>{item}"
-    + "</carton></pallet></shipping-notice>"
+// A notice with one pallet, which has one carton.
+fn arrival(id: Str, on_pallet: Str, in_carton: Str, pieces: Int = 1) -> Text {
+  notice(id, [pallet(on_pallet, bolts(in_carton, pieces))])
 }
 
-fn move(carton: Str, time: Str) -> Text {
-  "<move at='2027-01-07T{time}' carton='{carton}' from='P1' to='P2'/>"
+// Takes each move's carton and time.
+fn moves_in(id: Str, moves: [(Str, Str)]) -> Text {
+  record(id, moves.map(((carton, time)) => move(carton, "P1", "P2", time)))
 }
 
 test "documents are taken in the order of their ids" {
-  expect gathered([notice("N2", "P1"), notice("N1", "P2")]).cartons.map(carton => carton.id)
-    == ["N1-C", "N2-C"]
+  notices = [arrival("N2", "P1", "C1"), arrival("N1", "P2", "C2")]
+  expect gathered(notices).cartons.map(carton => carton.id) == ["C2", "C1"]
 }
 
 test "new cartons follow the received ones, by id, whatever their records are called" {
-  started = ["A2", "A10", "A1"].map(id => {
-    "<new-carton at='2027-01-07T08:00:00Z' id='{id}' pallet='P1'/>"
-  })
-
-  first = "<repacking id='A'>{started[0]}{started[1]}</repacking>"
-  last = "<repacking id='Z'>{started[2]}</repacking>"
-  received = [notice("N1", "P1").replace("N1-C", "Z"), notice("N2", "P2")]
+  first = record("A", [new_carton("A2", "P1"), new_carton("A10", "P1")])
+  last = record("Z", [new_carton("A1", "P1")])
+  received = [arrival("N1", "P1", "Z"), arrival("N2", "P2", "C2")]
   expect gathered(received + [first, last]).cartons.map(carton => carton.id)
-    == ["Z", "N2-C", "A1", "A10", "A2"]
+    == ["Z", "C2", "A1", "A10", "A2"]
 }
 
 test "moves go by time across time zones, and ties by record and then as written" {
-  first = "<repacking id='R1'>{move("E", "08:00:00-06:00")}{move("B", "10:00:00Z")}</repacking>"
-  ties = move("D", "10:00:00Z") + move("C", "10:00:00Z")
-  second = "<repacking id='R2'>{ties}{move("A", "09:00:00Z")}</repacking>"
+  first = moves_in("R1", [("E", "08:00:00-06:00"), ("B", "10:00:00Z")])
+  second = moves_in("R2", [("D", "10:00:00Z"), ("C", "10:00:00Z"), ("A", "09:00:00Z")])
   expect gathered([second, first]).moves.map(each => each.carton) == ["A", "B", "D", "C", "E"]
 }
 
 test "a microsecond orders two moves, and less is a tie" {
-  moves = move("C", "10:00:00.000001Z") + move("A", "10:00:00.0000002Z") + move("B", "10:00:00Z")
-  expect gathered(["<repacking id='R1'>{moves}</repacking>"]).moves.map(each => each.carton)
-    == ["A", "B", "C"]
+  moves =
+    moves_in("R1", [("C", "10:00:00.000001Z"), ("A", "10:00:00.0000002Z"), ("B", "10:00:00Z")])
+  expect gathered([moves]).moves.map(each => each.carton) == ["A", "B", "C"]
 }
 
 test "a document can't be given twice" {
@@ -61,12 +57,13 @@ test "a document can't be given twice" {
 }
 
 test "documents of different kinds may share an id" {
-  expect why_refused(["<invoice id='X'/>", "<trailer id='X'/>", notice("X", "X")]) == "accepted"
+  expect why_refused(["<invoice id='X'/>", "<trailer id='X'/>", arrival("X", "X", "X")])
+    == "accepted"
 }
 
 test "two notices can't both bring a pallet" {
-  expect why_refused([notice("N1", "P1"), notice("N2", "P1")])
-    == "1.xml:1: pallet P1 already appears at 0.xml:1"
+  expect why_refused([arrival("N1", "P1", "C1"), arrival("N2", "P1", "C2")])
+    == "1.xml:2: pallet P1 already appears at 0.xml:2"
 }
 
 test "a line's number is unique within its invoice" {
@@ -79,7 +76,8 @@ test "a line's number is unique within its invoice" {
 
 test "the total of all pieces has to fit" {
   most = Int.max_value()
-  expect why_refused([notice("N1", "P1", most - 1), notice("N2", "P2", 1)]) == "accepted"
-  expect why_refused([notice("N1", "P1", most), notice("N2", "P2", 1)])
-    == "1.xml:1: that's too many pieces to count"
+  expect why_refused([arrival("N1", "P1", "C1", most - 1), arrival("N2", "P2", "C2", 1)])
+    == "accepted"
+  expect why_refused([arrival("N1", "P1", "C1", most), arrival("N2", "P2", "C2", 1)])
+    == "1.xml:3: that's too many pieces to count"
 }
