@@ -40,6 +40,20 @@ fn write_trailer(number: Int, pallets: [Text]) {
   write_file("t{number}", trailer("T{number}", pallets))
 }
 
+// The lists go in the folder lists.
+fn run(files: Str = "notice invoice SHIFT-1 t1") -> CommandResult {
+  run_command("--out lists {files}")
+}
+
+fn all_clear(printed: Str) -> CommandResult { CommandResult { stdout: printed } }
+
+fn flagged(printed: Str) -> CommandResult { CommandResult { exit_code: 1, stdout: printed } }
+
+fn expect_refusal(ran: CommandResult, message: Str) {
+  expect ran == CommandResult { exit_code: 2, stderr: "loadmatch: {message}\n" }
+  expect read_file("lists/report.txt") is none
+}
+
 test "paperwork that matches gives lists, a report and exit code 0" with scenarios {
   printed = """
     Trailer T1: 1 pallet, 1 carton, 10 pieces
@@ -49,7 +63,7 @@ test "paperwork that matches gives lists, a report and exit code 0" with scenari
 
     """
   with_tool(() => {
-    expect run_command("--out lists t1 invoice notice") == CommandResult { stdout: printed }
+    expect run("t1 invoice notice") == all_clear(printed)
     expect read_file("lists/report.txt") == printed
     expect read_file("lists/trailer-T1.txt") is some(list) and list.contains("C1")
     expect read_file("lists/dock.txt") is some(list) and not list.contains("C1")
@@ -58,7 +72,7 @@ test "paperwork that matches gives lists, a report and exit code 0" with scenari
 
 test "a flag gives exit code 1, and the lists are still written" with scenarios {
   with_tool(() => {
-    expect run_command("--out lists notice t1").exit_code == 1
+    expect run("notice t1").exit_code == 1
     expect read_file("lists/trailer-T1.txt") is some(list) and list.contains("SURPLUS")
   })
 }
@@ -70,10 +84,7 @@ test "freight whose trailer list was forgotten is flagged" with scenarios {
     LEFT AT THE DOCK: pallet P1 is on no trailer list, and holds 1 carton, 10 pieces
 
     """
-  with_tool(() => {
-    expect run_command("--out lists notice invoice")
-      == CommandResult { exit_code: 1, stdout: printed }
-  })
+  with_tool(() => { expect run("notice invoice") == flagged(printed) })
 }
 
 test "a carton that's moved to a mistyped pallet is flagged" with scenarios {
@@ -88,8 +99,7 @@ test "a carton that's moved to a mistyped pallet is flagged" with scenarios {
     write_freight([pallet("P1", bolts("C1", 10) + bolts("C2", 5))], invoiced: 15)
     write_record("SHIFT-1", [move("C1", "P1", "P9"), move("C2", "P1", "P09")])
     write_trailer(1, ["P9"])
-    expect run_command("--out lists notice invoice SHIFT-1 t1")
-      == CommandResult { exit_code: 1, stdout: printed }
+    expect run() == flagged(printed)
   })
 }
 
@@ -116,8 +126,7 @@ test "pallets at the dock are flagged last and by id, whatever their cartons hol
   with_tool(() => {
     write_freight(pallets, invoiced: 1215)
     write_trailer(1, ["P1", "P7"])
-    expect run_command("--out lists notice invoice t1")
-      == CommandResult { exit_code: 1, stdout: printed }
+    expect run("notice invoice t1") == flagged(printed)
   })
 }
 
@@ -134,8 +143,7 @@ test "two records can move one carton at the same time, in different zones" with
     write_record("SHIFT-9", [move("C1", "P1", "STAGE")])
     write_record("SHIFT-10", [move("C1", "STAGE", "P9", "08:00:00-06:00")])
     write_trailer(1, ["P9"])
-    expect run_command("--out lists notice invoice SHIFT-9 SHIFT-10 t1")
-      == CommandResult { stdout: all_on_trailer }
+    expect run("notice invoice SHIFT-9 SHIFT-10 t1") == all_clear(all_on_trailer)
   })
 }
 
@@ -144,8 +152,7 @@ test "a carton can go out and back, and then leave, all at the same time" with s
   with_tool(() => {
     write_record("SHIFT-1", moves)
     write_trailer(1, ["P9"])
-    expect run_command("--out lists notice invoice SHIFT-1 t1")
-      == CommandResult { stdout: all_on_trailer }
+    expect run() == all_clear(all_on_trailer)
   })
 }
 
@@ -176,9 +183,7 @@ test "moves that fit no order are refused, at one of that carton's moves" with s
     write_freight([pallet("P1", bolts("C1", 10) + bolts("C2", 5))], invoiced: 15)
     write_record("SHIFT-1", moves)
     write_trailer(1, ["P9"])
-    expect run_command("--out lists notice invoice SHIFT-1 t1")
-      == CommandResult { exit_code: 2, stderr: "loadmatch: SHIFT-1:{message}\n" }
-    expect read_file("lists/report.txt") is none
+    expect_refusal(run(), "SHIFT-1:{message}")
   })
 }
 
@@ -192,8 +197,7 @@ test "a new carton is counted, listed and flagged like any other" with scenarios
     """
   with_tool(() => {
     write_record("SHIFT-1", [move("X1", "P1", "HOLD"), new_carton("X1", "P1")])
-    expect run_command("--out lists notice invoice SHIFT-1 t1")
-      == CommandResult { exit_code: 1, stdout: printed }
+    expect run() == flagged(printed)
     expect read_file("lists/dock.txt") is some(list)
       and list.ends_with("HOLD    X1      -       -        -    -            0\n")
   })
@@ -207,9 +211,7 @@ test "a new carton can't have another carton's id" with scenarios {
   with_tool(() => {
     write_freight([pallet("P1", bolts("C1", 10) + carton("C2"))], invoiced: 10)
     write_record("SHIFT-1", ids.map(id => new_carton(id, "HOLD")))
-    expect run_command("--out lists notice SHIFT-1")
-      == CommandResult { exit_code: 2, stderr: "loadmatch: SHIFT-1:{message}\n" }
-    expect read_file("lists/report.txt") is none
+    expect_refusal(run("notice SHIFT-1"), "SHIFT-1:{message}")
   })
 }
 
@@ -228,8 +230,7 @@ test "extra pieces can be pulled into a new carton, and held back" with scenario
   with_tool(() => {
     write_freight([pallet("P1", bolts("C1", 12))], invoiced: 10)
     write_record("SHIFT-1", [new_carton("X1", "HOLD"), pulled])
-    expect run_command("--out lists notice invoice SHIFT-1 t1")
-      == CommandResult { exit_code: 1, stdout: printed }
+    expect run() == flagged(printed)
   })
 }
 
@@ -256,8 +257,7 @@ test "a carton can be emptied, by the case, into one on another trailer" with sc
       transfer("C1", "C2", goods(6, origin: "mx", unit: "case")),
     ])
     write_trailer(2, ["P2"])
-    expect run_command("--out lists notice invoice SHIFT-1 t1 t2")
-      == CommandResult { stdout: printed }
+    expect run("notice invoice SHIFT-1 t1 t2") == all_clear(printed)
   })
 }
 
@@ -283,8 +283,7 @@ test "two records can start, fill and move cartons, all at the same time" with s
       new_carton("X1", "P1"),
     ])
     write_trailer(2, ["P2"])
-    expect run_command("--out lists notice invoice SHIFT-10 SHIFT-9 t1 t2")
-      == CommandResult { stdout: printed }
+    expect run("notice invoice SHIFT-10 SHIFT-9 t1 t2") == all_clear(printed)
   })
 }
 
@@ -318,8 +317,7 @@ test "repacked cartons are reported by id, but new ones are allocated last" with
       transfer("C1", "A2", goods(2), "14:04:00Z"),
       transfer("C1", "A10", goods(2), "14:05:00Z"),
     ])
-    expect run_command("--out lists notice i1 i2 SHIFT-1 t1")
-      == CommandResult { exit_code: 1, stdout: printed }
+    expect run("notice i1 i2 SHIFT-1 t1") == flagged(printed)
   })
 }
 
@@ -339,7 +337,7 @@ test "only the cartons that a transfer names have their rows merged and sorted" 
   with_tool(() => {
     write_freight([pallet("P1", cartons)], invoiced: 14)
     write_record("SHIFT-1", [transfer("C3", "C2", goods(4))])
-    expect run_command("--out lists notice invoice SHIFT-1 t1").exit_code == 1
+    expect run().exit_code == 1
     expect read_file("lists/trailer-T1.txt") is some(list) and list.ends_with(rows)
   })
 }
@@ -365,9 +363,7 @@ test "a transfer that breaks a rule is refused at its line" with scenarios {
   with_tool(() => {
     write_freight([pallet("P1", cartons)], invoiced: 10)
     write_record("SHIFT-1", elements)
-    expect run_command("--out lists notice SHIFT-1")
-      == CommandResult { exit_code: 2, stderr: "loadmatch: SHIFT-1:3: {message}\n" }
-    expect read_file("lists/report.txt") is none
+    expect_refusal(run("notice SHIFT-1"), "SHIFT-1:3: {message}")
   })
 }
 
@@ -387,8 +383,7 @@ test "a transfer that two records give is counted twice, and flagged" with scena
     write_record("SHIFT-1", [transfer("C1", "C2", goods(2))])
     write_record("SHIFT-2", [transfer("C1", "C2", goods(2), "08:00:00-06:00")])
     write_trailer(2, ["P2"])
-    expect run_command("--out lists notice invoice SHIFT-1 SHIFT-2 t1 t2")
-      == CommandResult { exit_code: 1, stdout: printed }
+    expect run("notice invoice SHIFT-1 SHIFT-2 t1 t2") == flagged(printed)
   })
 }
 
@@ -433,8 +428,7 @@ test "each set of like transfers has one flag, and those are sorted as text" wit
         + [pack("pair", 2), transfer("C1", "C2", two, "14:05:01Z"), hold("P8", "damaged")],
     )
     write_trailer(1, ["P1", "P7"])
-    expect run_command("--out lists notice i1 i2 SHIFT-1 t1")
-      == CommandResult { exit_code: 1, stdout: printed }
+    expect run("notice i1 i2 SHIFT-1 t1") == flagged(printed)
   })
 }
 
@@ -464,9 +458,7 @@ test "a transfer is refused if its carton's notice has another size for its unit
     write_freight([pack("box", 50), pallets], invoiced: 100)
     write_record("SHIFT-1", [pack("box", size), transfer("C1", "C2", goods(1, unit: "box"))])
     write_trailer(2, ["P2"])
-    expect run_command("--out lists notice invoice SHIFT-1 t1 t2")
-      == CommandResult { exit_code: 2, stderr: "loadmatch: SHIFT-1:3: {message}\n" }
-    expect read_file("lists/report.txt") is none
+    expect_refusal(run("notice invoice SHIFT-1 t1 t2"), "SHIFT-1:3: {message}")
   })
 }
 
@@ -496,8 +488,7 @@ test "only the unit that's used is compared, and only for the from carton" with 
       transfer("X1", "C2", goods(1, unit: "box"), "14:05:00Z"),
     ])
     write_trailer(2, ["P2"])
-    expect run_command("--out lists notice n2 invoice SHIFT-1 t1 t2")
-      == CommandResult { stdout: printed }
+    expect run("notice n2 invoice SHIFT-1 t1 t2") == all_clear(printed)
   })
 }
 
@@ -519,8 +510,7 @@ test "a held pallet follows the repacked cartons, and its surplus is still flagg
       transfer("C1", "X1", goods(2), "14:05:00Z"),
       hold("HOLD", "return to supplier"),
     ])
-    expect run_command("--out lists notice invoice SHIFT-1 t1")
-      == CommandResult { exit_code: 1, stdout: printed }
+    expect run() == flagged(printed)
   })
 }
 
@@ -542,8 +532,7 @@ test "a held pallet says how many of its pieces the customer was to get" with sc
       transfer("C1", "X1", goods(5), "14:05:00Z"),
       hold("HOLD", "return to supplier"),
     ])
-    expect run_command("--out lists notice invoice SHIFT-1 t1")
-      == CommandResult { exit_code: 1, stdout: printed }
+    expect run() == flagged(printed)
   })
 }
 
@@ -567,8 +556,7 @@ test "held pallets go by id as text, and a forgotten one is still flagged" with 
     write_freight(pallets, invoiced: 1251)
     write_record("SHIFT-1", [hold("P2")])
     write_record("SHIFT-2", [hold(" P10 ", " wet &amp; torn ")])
-    expect run_command("--out lists notice invoice SHIFT-1 SHIFT-2 t1")
-      == CommandResult { exit_code: 1, stdout: printed }
+    expect run("notice invoice SHIFT-1 SHIFT-2 t1") == flagged(printed)
   })
 }
 
@@ -593,8 +581,7 @@ test "a hold covers what's on its pallet at the end, and hides no flag" with sce
       move("C2", "P2", "P1"),
       move("C1", "P1", "P2", "14:05:00Z"),
     ])
-    expect run_command("--out lists notice invoice SHIFT-1 t1")
-      == CommandResult { exit_code: 1, stdout: printed }
+    expect run() == flagged(printed)
   })
 }
 
@@ -611,8 +598,7 @@ test "a hold on a mistyped pallet gets its line, and both pallets are flagged" w
   with_tool(() => {
     write_two_pallets()
     write_record("SHIFT-1", [hold("p2")])
-    expect run_command("--out lists notice invoice SHIFT-1 t1")
-      == CommandResult { exit_code: 1, stdout: printed }
+    expect run() == flagged(printed)
   })
 }
 
@@ -639,8 +625,7 @@ test "a hold is flagged if nothing names its pallet, but not if it's only empty"
       move("C1", "P1", "SCALE"),
       move("C1", "SCALE", "P1", "14:05:00Z"),
     ])
-    expect run_command("--out lists notice invoice SHIFT-1 t1")
-      == CommandResult { exit_code: 1, stdout: printed }
+    expect run() == flagged(printed)
   })
 }
 
@@ -656,7 +641,7 @@ test "a held pallet that was emptied leaves nothing to flag" with scenarios {
   with_tool(() => {
     write_two_pallets()
     write_record("SHIFT-1", [move("C2", "P2", "P1"), hold("P2", "broken boards")])
-    expect run_command("--out lists notice invoice SHIFT-1 t1") == CommandResult { stdout: printed }
+    expect run() == all_clear(printed)
   })
 }
 
@@ -674,8 +659,7 @@ test "a held carton, even an empty one, keeps a run from exit code 0" with scena
   with_tool(() => {
     write_freight([pallet("P1", bolts("C1", 10)), pallet("P2", carton)], invoiced: 10 + pieces)
     write_record("SHIFT-1", [hold("P2")])
-    expect run_command("--out lists notice invoice SHIFT-1 t1")
-      == CommandResult { exit_code: 1, stdout: printed }
+    expect run() == flagged(printed)
   })
 }
 
@@ -688,12 +672,10 @@ test "a pallet can't be held twice, in one record or in two" with scenarios {
     write_two_pallets()
     write_record("SHIFT-1", early)
     write_record("SHIFT-2", late)
-    expect run_command("--out lists notice invoice SHIFT-2 SHIFT-1 t1") == CommandResult {
-      exit_code: 2,
-      stderr: "loadmatch: {second}: a hold on pallet P2 already appears at SHIFT-1:2\n",
-    }
-
-    expect read_file("lists/report.txt") is none
+    expect_refusal(
+      run("notice invoice SHIFT-2 SHIFT-1 t1"),
+      "{second}: a hold on pallet P2 already appears at SHIFT-1:2",
+    )
   })
 }
 
@@ -703,12 +685,7 @@ test "a trailer can't list a held pallet, even one with no cartons" with scenari
     write_two_pallets()
     write_record("SHIFT-1", [hold("P7", "damaged"), hold(id)])
     write_trailer(1, ["P1", id])
-    expect run_command("--out lists notice invoice SHIFT-1 t1") == CommandResult {
-      exit_code: 2,
-      stderr: "loadmatch: SHIFT-1:3: pallet {id} is held, but trailer T1 lists it\n",
-    }
-
-    expect read_file("lists/report.txt") is none
+    expect_refusal(run(), "SHIFT-1:3: pallet {id} is held, but trailer T1 lists it")
   })
 }
 
@@ -716,10 +693,7 @@ test "a hold needs a reason" with scenarios {
   with_tool(() => {
     write_two_pallets()
     write_record("SHIFT-1", [hold("P7", "damaged"), "<hold pallet='P2'/>"])
-    expect run_command("--out lists notice invoice SHIFT-1 t1") == CommandResult {
-      exit_code: 2,
-      stderr: "loadmatch: SHIFT-1:3: <hold> needs the attribute reason\n",
-    }
+    expect_refusal(run(), "SHIFT-1:3: <hold> needs the attribute reason")
   })
 }
 
@@ -735,8 +709,7 @@ test "a reason may be wrapped over several lines" with scenarios {
   with_tool(() => {
     write_two_pallets()
     write_record("SHIFT-1", [hold("P2", "customs\nexam,\r\n  bay\t4")])
-    expect run_command("--out lists notice invoice SHIFT-1 t1")
-      == CommandResult { exit_code: 1, stdout: printed }
+    expect run() == flagged(printed)
   })
 }
 
@@ -747,10 +720,7 @@ test "a reference to a line break is still refused, at its true line" with scena
       hold("P1", "customs\nexam"),
       hold("P2", "wet&#10;Nothing is flagged."),
     ])
-    expect run_command("--out lists notice invoice SHIFT-1") == CommandResult {
-      exit_code: 2,
-      stderr: "loadmatch: SHIFT-1:4: reason has a control character\n",
-    }
+    expect_refusal(run("notice invoice SHIFT-1"), "SHIFT-1:4: reason has a control character")
   })
 }
 
@@ -768,9 +738,7 @@ test "input that can't be used gives exit code 2, and no lists" with scenarios {
     write_file("again", notice("ASN-2", [pallet("P2", carton("C1"))]))
     write_record("SHIFT-1", [move("C1", "P2", "P3")])
     write_file("broken", "<invoice id='INV-1'>\n")
-    expect run_command("--out lists {files}")
-      == CommandResult { exit_code: 2, stderr: "loadmatch: {message}\n" }
-    expect read_file("lists/report.txt") is none
+    expect_refusal(run("{files}"), message)
   })
 }
 
@@ -787,27 +755,24 @@ test "the largest quantity is printed in full" with scenarios {
   with_tool(() => {
     write_notice([pallet("P1", bolts("C1", Int.max_value()))])
     write_invoice([goods(Int.max_value(), "NUT")])
-    expect run_command("--out lists notice invoice t1")
-      == CommandResult { exit_code: 1, stdout: printed }
+    expect run("notice invoice t1") == flagged(printed)
   })
 }
 
 test "one huge SKU can't widen every row of a list" with scenarios {
   with_tool(() => {
     write_notice([pallet("P1", carton("C1", [goods(10, "B".repeat(20_000))]))])
-    ran = run_command("--out lists notice invoice t1")
-    expect ran.exit_code == 2
-    expect ran.stderr == "loadmatch: notice:3: sku is longer than 256 bytes\n"
+    expect_refusal(run("notice invoice t1"), "notice:3: sku is longer than 256 bytes")
   })
 }
 
 test "a trailer's id that's too long for a file's name is blamed on its list" with scenarios {
   with_tool(() => {
     write_file("long", trailer("車".repeat(28)))
-    expect run_command("--out lists notice invoice t1 long") == CommandResult {
-      exit_code: 2,
-      stderr: "loadmatch: long:1: id is too long for the name of the trailer's file\n",
-    }
+    expect_refusal(
+      run("notice invoice t1 long"),
+      "long:1: id is too long for the name of the trailer's file",
+    )
   })
 }
 
@@ -817,16 +782,13 @@ test "any trailer's id gets its list, or is refused at its line" with scenarios 
   name = "trailer-{id.percent_encode()}.txt"
   with_tool(() => {
     write_file("t3", trailer(id))
-    ran = run_command("--out lists t3")
+    ran = run("t3")
     if name.size <= 255 {
       expect ran.exit_code == 0
       expect read_file("lists/{name}") is some(list)
         and list.starts_with("PACKING LIST FOR TRAILER {id}\n")
     } else {
-      expect ran == CommandResult {
-        exit_code: 2,
-        stderr: "loadmatch: t3:1: id is too long for the name of the trailer's file\n",
-      }
+      expect_refusal(ran, "t3:1: id is too long for the name of the trailer's file")
     }
   })
 }
@@ -841,8 +803,8 @@ test "the folder and a file are required" with scenarios {
 test "an earlier run's folder is left alone" with scenarios {
   with_tool(() => {
     write_trailer(2, ["P1"])
-    expect run_command("--out lists notice invoice t1").exit_code == 0
-    expect run_command("--out lists notice invoice t2") == CommandResult {
+    expect run("notice invoice t1").exit_code == 0
+    expect run("notice invoice t2") == CommandResult {
       exit_code: 3,
       stderr: "loadmatch: can't create the folder lists: it already exists\n",
     }
