@@ -1,5 +1,5 @@
 // Pallets that are kept at the dock on purpose.
-import server/scenarios
+import server/scenarios { read_file }
 import ../markup { bolts, carton, goods, hold, move, new_carton, pallet, transfer }
 import ./tool {
   all_clear, expect_refusal, flagged, run, with_tool, write_freight, write_invoice, write_notice,
@@ -208,5 +208,65 @@ test "a hold needs a reason" with scenarios {
     write_two_pallets()
     write_record("SHIFT-1", [hold("P7", "damaged"), "<hold pallet='P2'/>"])
     expect_refusal(run(), "SHIFT-1:3: <hold> needs the attribute reason")
+  })
+}
+
+test "a pallet that's listed twice is reported before its hold" with scenarios {
+  with_tool(() => {
+    write_record("SHIFT-1", [hold("P1")])
+    write_trailer(2, ["P2", "P1"])
+    expect_refusal(run("notice SHIFT-1 t1 t2"), "t2:1: pallet P1 is already listed for trailer T1")
+  })
+}
+
+test "if the right goods stay, those of a wrong origin that leave are a surplus" with scenarios {
+  pallets = [
+    pallet("P1", carton("C1", [goods(10, origin: "CN")])),
+    pallet("P2", bolts("C2", 6)),
+    pallet("P3", bolts("C3", 3)),
+    pallet("P10", bolts("C4", 4)),
+  ]
+  printed = """
+    Trailer T1: 1 pallet, 1 carton, 10 pieces
+    At the dock: 3 pallets, 3 cartons, 13 pieces
+    Held: pallet P10 stays at the dock with 1 carton, 4 pieces, including 1 invoiced piece (wet)
+    Held: pallet P2 stays at the dock with 1 carton, 6 pieces, including 6 invoiced pieces (customs exam)
+
+    SURPLUS: 10 pieces of BOLT from CN, beyond invoice INV-1 (trailer T1, carton C1)
+    SURPLUS: 3 pieces of BOLT from MX, beyond invoice INV-1 (the dock, carton C4)
+    LEFT AT THE DOCK: pallet P3 is on no trailer list, and holds 1 carton, 3 pieces
+
+    """
+  on_trailer = """
+    PACKING LIST FOR TRAILER T1
+    1 pallet, 1 carton, 10 pieces
+
+    Invoice  Line  SKU   Origin  Pieces  Flag
+    INV-1    -     BOLT  CN          10  SURPLUS
+
+    Pallet  Carton  Notice  Invoice  SKU   Origin  Pieces
+    P1      C1      ASN-1   INV-1    BOLT  CN          10
+
+    """
+  at_dock = """
+    REMAINING AT THE DOCK
+    3 pallets, 3 cartons, 13 pieces
+
+    Invoice  Line  SKU   Origin  Pieces  Flag
+    INV-1    1     BOLT  MX          10
+    INV-1    -     BOLT  MX           3  SURPLUS
+
+    Pallet  Carton  Notice  Invoice  SKU   Origin  Pieces
+    P10     C4      ASN-1   INV-1    BOLT  MX           4
+    P2      C2      ASN-1   INV-1    BOLT  MX           6
+    P3      C3      ASN-1   INV-1    BOLT  MX           3
+
+    """
+  with_tool(() => {
+    write_freight(pallets, invoiced: 10)
+    write_record("SHIFT-1", [hold("P2"), hold("P10", "wet")])
+    expect run() == flagged(printed)
+    expect read_file("lists/trailer-T1.txt") == on_trailer
+    expect read_file("lists/dock.txt") == at_dock
   })
 }

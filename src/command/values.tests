@@ -1,8 +1,8 @@
 // Values that are odd, or at their limits.
-import server/scenarios { read_file, write_file }
-import ../markup { bolts, carton, goods, hold, pallet, trailer }
+import server/scenarios { CommandResult, read_file, write_file }
+import ../markup { bolts, carton, goods, hold, move, notice, pallet, trailer }
 import ./tool {
-  expect_refusal, flagged, run, with_tool, write_invoice, write_notice, write_record,
+  all_clear, expect_refusal, flagged, run, with_tool, write_invoice, write_notice, write_record,
   write_two_pallets,
 }
 
@@ -81,5 +81,80 @@ test "any trailer's id gets its list, or is refused at its line" with scenarios 
     } else {
       expect_refusal(ran, "t3:1: id is too long for the name of the trailer's file")
     }
+  })
+}
+
+test "a time needs its seconds" with scenarios {
+  with_tool(() => {
+    write_record("SHIFT-1", [move("C1", "P1", "P2", "08:10:00Z"), move("C1", "P2", "P3", "08:11Z")])
+    expect_refusal(
+      run("notice SHIFT-1"),
+      `SHIFT-1:3: at has to be a time like 2027-01-07T08:30:00-06:00, not "2027-01-07T08:11Z"`,
+    )
+  })
+}
+
+test "XML 1.1 is refused" with scenarios {
+  with_tool(() => {
+    write_file(
+      "notice",
+      "<?xml version='1.1'?>\n{notice("ASN-1", [pallet("P1", bolts("C1", 10))])}",
+    )
+    expect_refusal(
+      run("notice invoice t1"),
+      `notice:1: xml: unsupported version "1.1"; only version 1.0 is supported`,
+    )
+  })
+}
+
+test "a notice with namespaces and references gives lists that a rerun leaves alone"
+    with scenarios {
+  written = """
+    <?xml version="1.0" encoding="UTF-8"?>
+    <n:shipping-notice xmlns:n="urn:example:asn" xmlns:xsi="http://www.w3.org/2001/XMLSchema-instance"
+      xsi:schemaLocation="urn:example:asn asn.xsd" id="ASN-1" invoice="INV-1">
+    <n:pallet id="Pe&#241;a"><n:carton id="C1"><n:item {goods(10, origin: "mx")}/></n:carton></n:pallet>
+    </n:shipping-notice>
+
+    """
+  printed = """
+    Trailer T/1: 1 pallet, 1 carton, 10 pieces
+    At the dock: 0 pallets, 0 cartons, 0 pieces
+
+    Nothing is flagged.
+
+    """
+  on_trailer = """
+    PACKING LIST FOR TRAILER T/1
+    1 pallet, 1 carton, 10 pieces
+
+    Invoice  Line  SKU   Origin  Pieces  Flag
+    INV-1    1     BOLT  MX          10
+
+    Pallet  Carton  Notice  Invoice  SKU   Origin  Pieces
+    Peña    C1      ASN-1   INV-1    BOLT  MX          10
+
+    """
+  at_dock = """
+    REMAINING AT THE DOCK
+    0 pallets, 0 cartons, 0 pieces
+
+    Invoice  Line  SKU  Origin  Pieces  Flag
+
+    Pallet  Carton  Notice  Invoice  SKU  Origin  Pieces
+
+    """
+  with_tool(() => {
+    write_file("notice", written.replace("\n", "\r\n"))
+    write_file("t1", trailer("T/1", ["Peña"]))
+    expect run("notice invoice t1") == all_clear(printed)
+    expect run("notice invoice") == CommandResult {
+      exit_code: 3,
+      stderr: "loadmatch: can't create the folder lists: it already exists\n",
+    }
+
+    expect read_file("lists/report.txt") == printed
+    expect read_file("lists/trailer-T%2F1.txt") == on_trailer
+    expect read_file("lists/dock.txt") == at_dock
   })
 }
