@@ -1,13 +1,13 @@
 // Takes a run's paperwork through repacking, loading and allocation.
-import ./allocation
 import ./dock { Dock, last_pallet }
 import ./documents { InvoiceLine }
 import ./freight { Article, Carton, Pieces, pieces_held, pieces_in }
 import ./holding { HeldPallet }
 import ./ledger { Ledger }
 import ./loading { EmptyPallet, Load }
+import ./matching
 import ./pack_sizes
-import ./packing { Heading, PackingLine, is_in_load, pieces_listed, pieces_loaded, pieces_marked }
+import ./packing { PackingLine }
 import ./paperwork { Paperwork }
 import ./repeats { Repeat }
 import ./tally { Recount }
@@ -87,108 +87,36 @@ pub fn reconcile(paperwork: Paperwork) -> Reconciliation {
     result.has_shipped(paperwork.cartons)
   }
 
-  // The packing lines have as many pieces as the shipping notices, of each article and in all.
+  // Packing lines. **Goods with different origins are never combined on one line.**
+  claim if succeeds { result.invoice_lines == paperwork.lines }
   claim if succeeds {
-    every article: Article {
-      pieces_listed(result.packing_lines, :everywhere, article)
-        == pieces_held(paperwork.cartons, article)
-    }
+    matching.keeps_origins_apart(result.packing_lines, paperwork.lines)
   }
 
   claim if succeeds {
-    result.packing_lines.sum(line => line.pieces) == pieces_in(paperwork.cartons)
+    matching.traces_every_piece(result.packing_lines, result.loads)
   }
 
-  // **Each list's lines add up to what its own cartons hold,** by invoice, SKU and origin. Lines
-  // find their list by the trailer's id, so that has to be unique.
   claim if succeeds and paperwork.trailers.all_distinct(trailer => trailer.id) {
-    every load in result.loads {
-      every article: Article {
-        pieces_listed(result.packing_lines, :only(load.place), article)
-          == pieces_held(load.cartons, article)
-      }
-    }
-  } by {
-    loads_are_apart(result.loads)
+    matching.lists_what_each_holds(result.packing_lines, result.loads)
   }
 
-  // No line is split in two, and the cartons that a line names are in its place and hold its goods.
-  claim if succeeds { result.packing_lines.all_distinct(line => line.heading) }
-
+  // Flags. **No piece is lost or counted twice, and nothing is flagged that could have been
+  // matched.**
   claim if succeeds {
-    every line in result.packing_lines {
-      every part in line.parts {
-        part.lot.place == line.heading.place
-          and part.lot.goods.invoice == line.heading.invoice
-          and part.lot.goods.sku == line.heading.sku
-          and any load in result.loads { is_in_load(part.lot, load) }
-      }
-    }
-  }
-
-  // A line's parts make up all of it, so what's claimed of them covers every piece.
-  claim if succeeds {
-    every line in result.packing_lines { line.pieces == line.parts.sum(part => part.pieces) }
-  }
-
-  // **Goods with different origins are never combined on one line,** whether of a packing list or
-  // of an invoice.
-  claim if succeeds {
-    every line in result.packing_lines {
-      every part in line.parts { part.lot.goods.origin == line.heading.origin }
-    }
+    matching.lists_every_piece(result.packing_lines, paperwork.cartons)
   }
 
   claim if succeeds {
-    result.invoice_lines == paperwork.lines and every line in result.packing_lines {
-      if line.heading.outcome is :invoiced(at) {
-        at < paperwork.lines.size and line.heading.origin == paperwork.lines[at].goods.origin
-      }
-    }
-  }
-
-  // **Each piece invoiced is filled, mismatched or short,** and only one of those.
-  claim if succeeds {
-    result.shortages.size == paperwork.lines.size and every at, billed in paperwork.lines {
-      billed.goods.pieces
-        == pieces_marked(result.packing_lines, :invoiced(at))
-          + pieces_marked(result.packing_lines, :origin_mismatch(at))
-          + result.shortages[at]
-    }
-  }
-
-  // No packing line is empty, and what each says of an invoice line is true.
-  claim if succeeds {
-    every line in result.packing_lines {
-      line.pieces > 0 and is_truthful(line.heading, paperwork.lines)
-    }
-  }
-
-  // **Nothing is flagged that could have been matched.** If a packing line is flagged, every
-  // invoice line that it fits is full. If it's a surplus, no line for its invoice and SKU is short.
-  claim if succeeds {
-    every line in result.packing_lines {
-      is_flagged_only_if_full(line.heading, result.packing_lines, paperwork.lines)
-    }
+    matching.accounts_for_invoices(result.packing_lines, result.shortages, paperwork.lines)
   }
 
   claim if succeeds {
-    every line in result.packing_lines {
-      every at, billed in paperwork.lines {
-        if line.heading.outcome is :surplus and is_for(line.heading, billed) {
-          result.shortages[at] == 0
-        }
-      }
-    }
+    matching.flags_as_last_resort(result.packing_lines, result.shortages, paperwork.lines)
   }
 
-  // However the goods are paired off, no piece passes unflagged unless it both arrived and was
-  // invoiced, and no such piece is held up by a flag.
   claim if succeeds {
-    every article: Article {
-      pieces_allocated(result.packing_lines, article)
-        == min(pieces_held(paperwork.cartons, article), pieces_billed(paperwork.lines, article))
-    }
+    matching.allocates_all_it_can(result.packing_lines, paperwork.lines)
   }
 
   // A pallet is flagged as empty just when a trailer lists it, and no carton ends up on it.
@@ -239,49 +167,13 @@ pub fn reconcile(paperwork: Paperwork) -> Reconciliation {
   proof each_is_loaded_once(loads, cartons, paperwork)
   proof all_is_shipped(loads, paperwork.cartons)
 
-  // The dock's load is last, so the trailers' goods are allocated first.
-  lots = packing.lots_of(loads)
-  allocated =
-    allocation.allocate(lots.map(lot => lot.goods), paperwork.lines.map(line => line.goods))
-  packing_lines = packing.packing_lines(packing.parts_of(lots, allocated.shares))
-
-  // What's known of the shares carries over to the lines that add them up.
-  prove every at in 0..paperwork.lines.size {
-    pieces_marked(packing_lines, :invoiced(at)) == allocation.pieces_invoiced(allocated.shares, at)
-  }
-
-  prove every at in 0..paperwork.lines.size {
-    pieces_marked(packing_lines, :origin_mismatch(at))
-      == allocation.pieces_mismatched(allocated.shares, at)
-  }
-
-  prove every article: Article {
-    pieces_listed(packing_lines, :everywhere, article) == pieces_held(paperwork.cartons, article)
-  } by {
-    prove pieces_loaded(loads, :everywhere, article) == pieces_held(cartons, article)
-  }
-
-  // Each line was flagged only as a last resort, so each article is matched as far as it can be.
-  prove every line in packing_lines {
-    is_truthful(line.heading, paperwork.lines)
-      and is_flagged_only_if_full(line.heading, packing_lines, paperwork.lines)
-  }
-
-  prove every article: Article {
-    pieces_allocated(packing_lines, article) == min(
-      pieces_listed(packing_lines, :everywhere, article),
-      pieces_billed(paperwork.lines, article),
-    )
-  } by {
-    all_is_matched(packing_lines, paperwork.lines, article)
-  }
-
+  matched = matching.match_up(loads, paperwork.lines)
   held_pallets = holding.held_pallets(loads[paperwork.trailers.size].cartons, paperwork.holds)
   Reconciliation {
     loads,
-    packing_lines,
+    packing_lines: matched.lines,
     invoice_lines: paperwork.lines,
-    shortages: allocated.shortages,
+    shortages: matched.shortages,
     empty_pallets: loading.empty_pallets(cartons, paperwork.trailers),
     held_pallets,
     unknown_holds: paperwork.unknown_holds(),
@@ -376,47 +268,4 @@ spec fn can_repack(paperwork: Paperwork) -> Bool {
     and ledger_of(paperwork).is_sound()
     and dock.can_follow(paperwork.cartons, paperwork.moves)
     and dock.none_is_early(paperwork.cartons, paperwork.moves)
-}
-
-spec fn is_truthful(heading: Heading, lines: [InvoiceLine]) -> Bool {
-  match heading.outcome {
-    :invoiced(at) =>
-      at < lines.size and is_for(heading, lines[at]) and heading.origin == lines[at].goods.origin
-    :origin_mismatch(at) =>
-      at < lines.size and is_for(heading, lines[at]) and heading.origin != lines[at].goods.origin
-    :surplus => true
-  }
-}
-
-spec fn is_flagged_only_if_full(
-  heading: Heading,
-  packed: [PackingLine],
-  lines: [InvoiceLine],
-) -> Bool {
-  heading.outcome is :invoiced(_) or every at: Size {
-    if lines.get(at) is some(line)
-        and is_for(heading, line)
-        and heading.origin == line.goods.origin {
-      pieces_marked(packed, :invoiced(at)) == line.goods.pieces
-    }
-  }
-}
-
-// Whether a packing line has an invoice line's invoice and SKU, whatever their origins.
-spec fn is_for(heading: Heading, line: InvoiceLine) -> Bool {
-  heading.invoice == line.goods.invoice and heading.sku == line.goods.sku
-}
-
-spec fn pieces_allocated(lines: [PackingLine], article: Article) -> Int {
-  lines.sum(line => {
-    if line.heading.outcome is :invoiced(_) and line.heading.is_of(:everywhere, article) {
-      line.pieces
-    } else {
-      0
-    }
-  })
-}
-
-spec fn pieces_billed(lines: [InvoiceLine], article: Article) -> Int {
-  lines.sum(line => if line.goods.is_of(article) { line.goods.pieces } else { 0 })
 }
