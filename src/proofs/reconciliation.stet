@@ -9,7 +9,7 @@ spec fn are_ends(cartons: [Carton], paperwork: Paperwork) -> Bool {
 }
 
 // What loading claims of the cartons as they end up holds for them by their ids.
-proof fn each_is_loaded_once(loads: [Load], cartons: [Carton], paperwork: Paperwork) {
+proof fn loads_are_sound(loads: [Load], cartons: [Carton], paperwork: Paperwork) {
   require are_ends(cartons, paperwork), loads.size == paperwork.trailers.size + 1
   require every carton: Carton {
     loads.sum(each => each.cartons.count_of(carton)) == cartons.count_of(carton)
@@ -23,16 +23,7 @@ proof fn each_is_loaded_once(loads: [Load], cartons: [Carton], paperwork: Paperw
     loads[at].cartons == cartons.filter(carton => trailer.pallets.has(carton.pallet))
   }
 
-  claim every carton in paperwork.cartons {
-    loads.sum(load => load.cartons.count(loaded => loaded.id == carton.id)) == 1
-  }
-
-  claim every load in loads {
-    every loaded in load.cartons {
-      any carton in paperwork.cartons { is_end_of(loaded, carton, paperwork) }
-    }
-  }
-
+  claim has_each_carton_once(loads, paperwork) and has_cartons_as_they_end(loads, paperwork)
   claim every at, trailer in paperwork.trailers {
     every carton in paperwork.cartons {
       loads[at].cartons.any(loaded => loaded.id == carton.id)
