@@ -51,6 +51,11 @@ pub fn load(cartons: [Carton], trailers: [Trailer]) -> List<Load> {
   }
 
   claim if succeeds {
+    result[trailers.size].cartons
+      == cartons.filter(carton => not trailers.any(trailer => trailer.pallets.has(carton.pallet)))
+  }
+
+  claim if succeeds {
     every each in result {
       every carton in each.cartons { cartons.has(carton) }
     }
@@ -64,10 +69,22 @@ pub fn load(cartons: [Carton], trailers: [Trailer]) -> List<Load> {
       loads[at].cartons == cartons[..done].filter(each => trailer.pallets.has(each.pallet))
     }
 
+    invariant loads[trailers.size].cartons == cartons[..done].filter(
+      each => not trailers.any(trailer => trailer.pallets.has(each.pallet))
+    )
+
     loads[trailer_of.get(carton.pallet) else trailers.size].cartons.push(carton)
   }
 
   loads
+}
+
+// Returns the cartons that remain at the dock, from the loads that `load` gave.
+pub fn at_dock(loads: [Load]) -> [Carton] {
+  proved require loads.size > 0 and loads[loads.size - 1].place == :dock
+  claim any each in loads { each.place == :dock and result == each.cartons }
+
+  loads[loads.size - 1].cartons
 }
 
 // Whether no pallet is on one trailer's list twice, or on the lists of two.
@@ -139,20 +156,4 @@ pub fn empty_pallets(cartons: [Carton], trailers: [Trailer]) -> List<EmptyPallet
     empty = trailer.pallets.filter(pallet => not in_use.has(pallet))
     empty.map(pallet => EmptyPallet { trailer: trailer.id, pallet })
   })
-}
-
-pub data LoadedPallet { id: Text, cartons: List<Carton> }
-
-pub fn by_pallet(cartons: [Carton]) -> List<LoadedPallet> {
-  // Each pallet that holds a carton comes once, in the order of the ids, with just its own cartons.
-  claim every carton in cartons { result.any(pallet => pallet.id == carton.pallet) }
-  claim every at in 1..result.size { result[at - 1].id < result[at].id }
-  claim every pallet in result {
-    pallet.cartons.size > 0
-      and pallet.cartons == cartons.filter(carton => carton.pallet == pallet.id)
-  }
-
-  var groups = cartons.group_by(carton => carton.pallet).entry_list()
-  groups.sort_by(group => group.key[..])
-  groups.map(group => LoadedPallet { id: group.key, cartons: group.value })
 }

@@ -30,6 +30,7 @@ pub fn match_up(loads: [Load], billed: [InvoiceLine]) -> Matching {
 
   // The lines have as many pieces as the loads, in all and of each article.
   claim result.lines.sum(line => line.pieces) == loads.sum(load => pieces_in(load.cartons))
+  claim packing.pieces_in_lines(result.lines) == result.lines.sum(line => line.pieces)
   claim every article: Article {
     pieces_listed(result.lines, :everywhere, article)
       == loads.sum(load => pieces_held(load.cartons, article))

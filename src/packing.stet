@@ -177,36 +177,8 @@ pub spec fn pieces_marked(lines: [PackingLine], outcome: Outcome) -> Int {
   lines.sum(line => if line.heading.outcome == outcome { line.pieces } else { 0 })
 }
 
-pub spec fn pieces_invoiced_from(lines: [PackingLine], carton: Text) -> Int {
-  lines.sum(line => {
-    if line.heading.outcome is :invoiced(_) { pieces_traced_to(line.parts, carton) } else { 0 }
-  })
-}
-
-spec fn pieces_traced_to(parts: [Part], carton: Text) -> Int {
-  parts.sum(part => if part.lot.carton == carton { part.pieces } else { 0 })
-}
-
-// Returns how many pieces from each of these cartons fill invoice lines.
-pub fn invoiced_by_carton(lines: [PackingLine], cartons: [Text]) -> Map<Text, Int> {
-  claim every id in cartons { result.get(id) == pieces_invoiced_from(lines, id) }
-
-  var counts = Map.of(cartons, id => (id, 0))
-  for done, line in lines {
-    invariant every id in cartons { counts.get(id) == pieces_invoiced_from(lines[..done], id) }
-
-    if line.heading.outcome is not :invoiced(_) { continue }
-    for at, part in line.parts {
-      invariant every id in cartons {
-        counts.get(id)
-          == pieces_invoiced_from(lines[..done], id) + pieces_traced_to(line.parts[..at], id)
-      }
-
-      if edit counts.get(part.lot.carton) is some(count) { count += part.pieces }
-    }
-  }
-
-  counts
+pub spec fn pieces_in_lines(lines: [PackingLine]) -> Int {
+  lines.sum(line => line.parts.sum(part => part.pieces))
 }
 
 pub spec fn Heading.is_of(self, area: Area, article: Article) -> Bool {

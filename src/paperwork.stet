@@ -31,39 +31,6 @@ pub spec fn Paperwork.names_pallet(self, id: Text) -> Bool {
     or @cartons.any(carton => carton.pallet == id)
 }
 
-// Returns the held pallets that nothing else names, in order. Their ids are probably mistyped.
-pub fn Paperwork.unknown_holds(self) -> List<Text> {
-  claim every id: Text {
-    result.has(id) == (@holds.any(hold => hold.pallet == id) and not @names_pallet(id))
-  }
-
-  claim every at in 1..result.size { result[at - 1] < result[at] }
-
-  // holds_change_nothing_else relies on this, to know that a run with no holds has no such flag.
-  claim result.size <= @holds.size
-
-  var unknown = Set.of(@holds.map(hold => hold.pallet))
-  cross_off(edit unknown, @pallets, id => id)
-  cross_off(edit unknown, @cartons, carton => carton.pallet)
-  cross_off(edit unknown, @moves, move => move.from)
-  cross_off(edit unknown, @moves, move => move.to)
-  unknown.keys().sorted()
-}
-
-fn cross_off<T>(edit ids: Set<Text>, entries: [T], id_of: fn(T) -> Str) {
-  claim every id: Text {
-    ids.has(id) == ((old ids).has(id) and entries.all(entry => id_of(entry) != id))
-  }
-
-  for done, entry in entries {
-    invariant every id: Text {
-      ids.has(id) == ((old ids).has(id) and entries[..done].all(each => id_of(each) != id))
-    }
-
-    ids.swap_remove(id_of(entry))
-  }
-}
-
 pub fn Paperwork.gather(take documents: List<Document>) -> Paperwork {
   // Documents are refused just when a name is repeated, or there are too many pieces to count.
   claim succeeds

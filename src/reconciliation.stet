@@ -1,9 +1,10 @@
 // Takes a run's paperwork through repacking, loading and allocation. The terms that its claims use
 // are in rules.stet and matching.stet.
 import ./dock { Dock, last_pallet }
+import ./dock_pallets { DockPallet }
 import ./documents { InvoiceLine }
 import ./freight { Article, Carton, Pieces, pieces_held, pieces_in }
-import ./holding { HeldPallet }
+import ./holding
 import ./ledger { Ledger }
 import ./loading { EmptyPallet, Load }
 import ./matching
@@ -21,10 +22,13 @@ pub data Reconciliation {
   invoice_lines: List<InvoiceLine>,
   shortages: List<Pieces>,  // for each invoice line
   empty_pallets: List<EmptyPallet>,
-  held_pallets: List<HeldPallet>,
-  unknown_holds: List<Text>,  // their pallets' ids
+  dock_pallets: List<DockPallet>,
   repeats: List<Repeat>,
   recounts: Map<Text, List<Recount>>,  // by carton
+}
+
+pub fn Reconciliation.has_cartons_at_dock(self) -> Bool {
+  @dock_pallets.any(pallet => not pallet.cartons.is_empty())
 }
 
 pub fn reconcile(paperwork: Paperwork) -> Reconciliation {
@@ -45,8 +49,7 @@ pub fn reconcile(paperwork: Paperwork) -> Reconciliation {
     has_each_carton_once(result.loads, paperwork)
       and follows_trailer_lists(result.loads, paperwork)
       and are_just_the_empty(result.empty_pallets, paperwork)
-      and (result.loads[paperwork.trailers.size].cartons.size > 0
-        or result.has_shipped(paperwork.cartons))
+      and (result.has_cartons_at_dock() or result.has_shipped(paperwork.cartons))
   } by {
     loads_are_sound(result.loads, repacked(paperwork).0, paperwork)
     all_is_shipped(result.loads, paperwork.cartons)
@@ -62,24 +65,11 @@ pub fn reconcile(paperwork: Paperwork) -> Reconciliation {
   }
 
   // Holds. **A held pallet is never on a trailer's packing list.**
-  claim if succeeds { keeps_held_pallets_back(result.loads, paperwork) }
-
-  // Each held pallet is reported, with just the cartons that it ends with at the dock.
-  claim if succeeds { holding.are_for(result.held_pallets, paperwork.holds) }
   claim if succeeds {
-    every pallet in result.held_pallets {
-      pallet.cartons == result.loads[paperwork.trailers.size].cartons.filter(
-        carton => carton.pallet == pallet.id
-      )
-    }
-  }
-
-  // A hold is flagged just when nothing names its pallet.
-  claim if succeeds {
-    every id: Text {
-      result.unknown_holds.has(id)
-        == (paperwork.holds.any(hold => hold.pallet == id) and not paperwork.names_pallet(id))
-    }
+    at_dock = loading.at_dock(result.loads)
+    keeps_held_pallets_back(result.loads, paperwork)
+      and result.has_cartons_at_dock() == not at_dock.is_empty()
+      and dock_pallets.are_for(result.dock_pallets, at_dock, paperwork, result.packing_lines)
   }
 
   // Packing lines. **Goods with different origins are never combined on one line.**
@@ -108,29 +98,27 @@ pub fn reconcile(paperwork: Paperwork) -> Reconciliation {
 
   // The dock's load is last, so the trailers' goods are allocated first.
   matched = matching.match_up(loads, paperwork.lines)
-  held_pallets = holding.held_pallets(loads[paperwork.trailers.size].cartons, paperwork.holds)
+  staying = dock_pallets.find(loading.at_dock(loads), paperwork, matched.lines)
   Reconciliation {
     loads,
     packing_lines: matched.lines,
     invoice_lines: paperwork.lines,
     shortages: matched.shortages,
     empty_pallets: loading.empty_pallets(cartons, paperwork.trailers),
-    held_pallets,
-    unknown_holds: paperwork.unknown_holds(),
+    dock_pallets: staying,
     repeats: repeats.find(paperwork.transfers),
     recounts,
   }
 }
 
 // **An accepted hold changes no packing list, and never hides a shortage, a surplus or an origin
-// mismatch.** All else comes out just as it would with no holds.
+// mismatch.** Only the dock's pallets come out other than they would with no holds.
 pub proof fn holds_change_nothing_else(paperwork: Paperwork) {
   require pieces_in(paperwork.cartons) <= Int.max_value(), is_consistent(paperwork)
-  claim identical(reconcile(Paperwork { ..paperwork, holds: [] }), Reconciliation {
-    ..reconcile(paperwork),
-    held_pallets: [],
-    unknown_holds: [],
-  })
+  claim identical(
+    Reconciliation { ..reconcile(Paperwork { ..paperwork, holds: [] }), dock_pallets: [] },
+    Reconciliation { ..reconcile(paperwork), dock_pallets: [] },
+  )
 }
 
 // Returns the cartons as they end up, and the counts that changed in each.

@@ -1,6 +1,6 @@
 // Sums up a run: what's on each trailer, and all that needs someone's attention.
+import ./dock_pallets { DockPallet }
 import ./freight { Article }
-import ./holding
 import ./packing { PackingLine }
 import ./packing_list
 import ./reconciliation { Reconciliation }
@@ -20,16 +20,16 @@ pub fn Report.of(reconciled: Reconciliation) -> Report {
   }
 
   text.add(repacked(reconciled))
-  text.add(held(reconciled))
+  text.add(held_lines(reconciled.dock_pallets))
   var flags = shortages(reconciled)
     + flagged_goods(reconciled)
     + empty_pallets(reconciled)
-    + unknown_holds(reconciled)
+    + unknown_holds(reconciled.dock_pallets)
     + repeated_transfers(reconciled)
-    + pallets_left(reconciled)
+    + pallets_left(reconciled.dock_pallets)
 
   // Exit code 0 promises an empty dock, whatever is held. That's rule 7 in NOTES.md.
-  if flags.is_empty() and has_cartons_at_dock(reconciled) {
+  if flags.is_empty() and reconciled.has_cartons_at_dock() {
     flags.push("ON HOLD: only held cartons stay at the dock, and nothing else needs attention")
   }
 
@@ -41,13 +41,10 @@ pub spec fn is_all_clear(reconciled: Reconciliation) -> Bool {
   reconciled.shortages.all(missing => missing == 0)
     and reconciled.packing_lines.all(line => line.heading.outcome is :invoiced(_))
     and reconciled.empty_pallets.is_empty()
-    and reconciled.unknown_holds.is_empty()
     and reconciled.repeats.is_empty()
-    and reconciled.loads.all(load => load.place != :dock or load.cartons.is_empty())
-}
-
-fn has_cartons_at_dock(reconciled: Reconciliation) -> Bool {
-  reconciled.loads.any(load => load.place == :dock and not load.cartons.is_empty())
+    and every pallet in reconciled.dock_pallets {
+      pallet.cartons.is_empty() and pallet.standing is :held(held) and not held.is_unknown
+    }
 }
 
 // The lines that say which cartons need new labels.
@@ -70,16 +67,16 @@ fn repacked(reconciled: Reconciliation) -> Text {
   lines.map(((_, line)) => line).join("")
 }
 
-fn held(reconciled: Reconciliation) -> Text {
-  invoiced = holding.invoiced_pieces(reconciled.held_pallets, reconciled.packing_lines)
+fn held_lines(pallets: [DockPallet]) -> Text {
   var text = ""
-  for at, pallet in reconciled.held_pallets {
+  for pallet in pallets {
+    :held(held) = pallet.standing else continue
     var contents = packing_list.contents(pallet.cartons)
-    if invoiced[at] > 0 {
-      contents.add(", including {invoiced[at].with_noun("invoiced piece")}")
+    if held.invoiced > 0 {
+      contents.add(", including {held.invoiced.with_noun("invoiced piece")}")
     }
 
-    text.add("Held: pallet {pallet.id} stays at the dock with {contents} ({pallet.reason})\n")
+    text.add("Held: pallet {pallet.id} stays at the dock with {contents} ({held.reason})\n")
   }
 
   text
@@ -137,10 +134,19 @@ fn empty_pallets(reconciled: Reconciliation) -> List<Text> {
   })
 }
 
-fn unknown_holds(reconciled: Reconciliation) -> List<Text> {
-  reconciled.unknown_holds.map(id => {
-    "UNKNOWN HOLD: pallet {id} is held, but no shipping notice, move or new carton names it"
-  })
+fn unknown_holds(pallets: [DockPallet]) -> List<Text> {
+  claim result.size == pallets.count(pallet => pallet.standing is :held(held) and held.is_unknown)
+
+  var flags = List<Text>()
+  for pallet in pallets {
+    if pallet.standing is :held(held) and held.is_unknown {
+      flags.push(
+        "UNKNOWN HOLD: pallet {pallet.id} is held, but no shipping notice, move or new carton names it"
+      )
+    }
+  }
+
+  flags
 }
 
 fn repeated_transfers(reconciled: Reconciliation) -> List<Text> {
@@ -153,19 +159,14 @@ fn repeated_transfers(reconciled: Reconciliation) -> List<Text> {
   flags.sorted()
 }
 
-fn pallets_left(reconciled: Reconciliation) -> List<Text> {
-  // There's no flag just when every carton at the dock is on a held pallet.
-  claim result.is_empty() == every load in reconciled.loads {
-    load.place != :dock or holding.are_held(load.cartons, reconciled.held_pallets)
-  }
+fn pallets_left(pallets: [DockPallet]) -> List<Text> {
+  claim result.size == pallets.count(pallet => pallet.standing is :forgotten)
 
   var flags = List<Text>()
-  for load in reconciled.loads {
-    if load.place != :dock { continue }
-    for pallet in holding.forgotten_pallets(load.cartons, reconciled.held_pallets) {
-      holds = packing_list.contents(pallet.cartons)
-      flags.push("LEFT AT THE DOCK: pallet {pallet.id} is on no trailer list, and holds {holds}")
-    }
+  for pallet in pallets {
+    if pallet.standing is not :forgotten { continue }
+    contents = packing_list.contents(pallet.cartons)
+    flags.push("LEFT AT THE DOCK: pallet {pallet.id} is on no trailer list, and holds {contents}")
   }
 
   flags
