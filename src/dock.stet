@@ -35,8 +35,9 @@ pub fn Dock.carton_list(self) -> List<Carton> {
   @cartons.values()
 }
 
-// Returns the counts that changed, by carton.
-pub fn Dock.transfer(edit self, transfers: [Transfer]) -> Map<Text, List<Recount>> {
+// Moves pieces between the cartons. Returns the counts that changed, by carton, for the "Repacked"
+// lines.
+pub fn Dock.apply_transfers(edit self, transfers: [Transfer]) -> Map<Text, List<Recount>> {
   proved require pieces_in(@cartons.values()) <= Int.max_value()
   claim never panics
 
@@ -100,9 +101,9 @@ pub spec fn is_refilled(now: Carton, began: Carton, ledger: Ledger) -> Bool {
   now == Carton { ..began, items: now.items } and ledger.leaves(began, now.items)
 }
 
-// Applies the moves in the order given.
-pub fn Dock.repack(edit self, moves: [Move]) {
-  // **Repacking never changes the number of pieces.**
+// Takes whole cartons from pallet to pallet, in the order given.
+pub fn Dock.apply_moves(edit self, moves: [Move]) {
+  // Moves don't change the number of pieces.
   claim pieces_in(@cartons.values()) == pieces_in((old @cartons).values())
   claim every article: Article {
     pieces_held(@cartons.values(), article) == pieces_held((old @cartons).values(), article)
@@ -125,7 +126,7 @@ pub fn Dock.repack(edit self, moves: [Move]) {
       @cartons.get(id) == Carton { ..carton, pallet: last_pallet(carton, moves[..done]) }
     }
 
-    @apply(move)
+    @apply_move(move)
   }
 }
 
@@ -170,7 +171,7 @@ pub spec fn last_pallet(carton: Carton, moves: [Move]) -> Text {
   if last.carton == carton.id { last.to } else { last_pallet(carton, moves[..moves.size - 1]) }
 }
 
-fn Dock.apply(edit self, move: Move) {
+fn Dock.apply_move(edit self, move: Move) {
   claim succeeds
     == ((old @cartons).get(move.carton) is some(carton)
       and carton.exists_at(move.at)

@@ -33,7 +33,7 @@ pub spec fn is_fair(pair: Pair, lots: [Goods], lines: [Goods], strictness: Stric
 }
 
 // Whether there's nothing left in the lot that one of the lines could take.
-pub spec fn is_settled(lot: Goods, lines: [Goods], strictness: Strictness) -> Bool {
+pub spec fn has_no_taker(lot: Goods, lines: [Goods], strictness: Strictness) -> Bool {
   lot.pieces == 0 or every line in lines { line.pieces == 0 or not fits(lot, line, strictness) }
 }
 
@@ -49,7 +49,7 @@ pub fn pair_off(
   claim (old lots).sum(lot => lot.pieces)
     == lots.sum(lot => lot.pieces) + result.sum(pair => pair.pieces)
   claim every pair in result { is_fair(pair, old lots, old lines, strictness) }
-  claim every lot in lots { is_settled(lot, lines, strictness) }
+  claim every lot in lots { has_no_taker(lot, lines, strictness) }
 
   var queues = open_lines(lines, strictness), pairs = List<Pair>()
   for lot in 0..lots.size {
@@ -58,7 +58,7 @@ pub fn pair_off(
     invariant every at, goods in old lots { goods.pieces == lots[at].pieces + from_lot(pairs, at) }
     invariant every at, goods in old lines { goods.pieces == lines[at].pieces + to_line(pairs, at) }
     invariant every pair in pairs { is_fair(pair, old lots, old lines, strictness) }
-    invariant every done in 0..lot { is_settled(lots[done], lines, strictness) }
+    invariant every done in 0..lot { has_no_taker(lots[done], lines, strictness) }
 
     edit queue = queues.get(key_of(lots[lot], strictness)) else continue
     pairs.append(fill_from(edit lots[lot].pieces, lot, edit lines, edit queue))

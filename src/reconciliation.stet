@@ -145,11 +145,11 @@ fn repacked(paperwork: Paperwork) -> (List<Carton>, Map<Text, List<Recount>>) {
   pack_sizes.check_units(paperwork.transfers, floor.cartons, paperwork.packs)
 
   // Transfers take no notice of pallets, or moves of items, so they needn't be interleaved.
-  recounts = floor.transfer(paperwork.transfers)
+  recounts = floor.apply_transfers(paperwork.transfers)
   spec refilled = floor.cartons.values()
   proof dock.refilling_keeps_pieces(refilled, ledger_of(paperwork))
   proof dock.moves_ignore_items(refilled, ledger_of(paperwork), paperwork.moves)
-  floor.repack(paperwork.moves)
+  floor.apply_moves(paperwork.moves)
   cartons = floor.carton_list()
   prove cartons
     == refilled.map(carton => Carton { ..carton, pallet: last_pallet(carton, paperwork.moves) })

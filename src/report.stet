@@ -19,7 +19,7 @@ pub fn Report.of(reconciled: Reconciliation) -> Report {
     })
   }
 
-  text.add(repacked(reconciled))
+  text.add(repacked_lines(reconciled))
   text.add(held_lines(reconciled.dock_pallets))
   var flags = shortages(reconciled)
     + flagged_goods(reconciled)
@@ -48,7 +48,7 @@ pub spec fn is_all_clear(reconciled: Reconciliation) -> Bool {
 }
 
 // The lines that say which cartons need new labels.
-fn repacked(reconciled: Reconciliation) -> Text {
+fn repacked_lines(reconciled: Reconciliation) -> Text {
   var lines = List<(Str, Text)>()
   for load in reconciled.loads {
     for carton in load.cartons {

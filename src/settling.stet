@@ -42,7 +42,7 @@ pub fn settle(cartons: Map<Text, Carton>, transfers: [Transfer]) -> Map<Text, Ta
   }
 
   claim if succeeds {
-    every _, held in result { held.is_settled() }
+    every _, held in result { held.fits_a_carton() }
   }
 
   var tallies = open_cartons(cartons, transfers)
@@ -58,7 +58,7 @@ pub fn settle(cartons: Map<Text, Carton>, transfers: [Transfer]) -> Map<Text, Ta
 
     spec time = instant.time.micros()
     proof nothing_happens(tallies, ledger, now, time)
-    proof all_are_settled(tallies, ledger, time)
+    proof all_fit_a_carton(tallies, ledger, time)
     proof instant_agrees(tallies, ledger, instant.time, instant.transfers)
     settle_together(edit tallies, instant.transfers)
     spec now = time + 1
@@ -133,7 +133,7 @@ fn settle_together(edit tallies: Map<Text, Tally>, transfers: [Transfer]) {
     tallies.has(transfer.from) and tallies.has(transfer.to)
   }
 
-  proved require every _, held in tallies { held.is_settled() }
+  proved require every _, held in tallies { held.fits_a_carton() }
   claim never panics
   claim succeeds == can_settle(old tallies, transfers)
   claim every id: Text { tallies.has(id) == (old tallies).has(id) }
@@ -179,7 +179,7 @@ fn hand_over(edit tallies: Map<Text, Tally>, transfers: [Transfer], articles: [A
     tallies.has(transfer.from) and tallies.has(transfer.to)
   }
 
-  proved require every _, held in tallies { held.is_settled() }
+  proved require every _, held in tallies { held.fits_a_carton() }
   proved require are_taken(articles, tallies, transfers)
   claim never panics
   claim every id: Text { tallies.has(id) == (old tallies).has(id) }

@@ -35,7 +35,7 @@ pub spec fn Tally.is_within(self, quantities: Int) -> Bool {
 }
 
 // Whether each count is one that a carton could hold.
-pub spec fn Tally.is_settled(self) -> Bool {
+pub spec fn Tally.fits_a_carton(self) -> Bool {
   every article: Article { 0 <= @count(article) <= Int.max_value() }
 }
 
@@ -100,7 +100,7 @@ fn in_order(articles: [Article]) -> List<Article> {
 
 // Returns an item for each article that has any pieces, in order.
 pub fn Tally.items(self) -> List<Goods> {
-  proved require @is_settled()
+  proved require @fits_a_carton()
   claim never panics
   claim every article: Article { pieces_of(result, article) == @count(article) }
   claim is_ascending(result.map(goods => goods.article())) and result.all(goods => goods.pieces > 0)
@@ -117,7 +117,7 @@ pub data Recount { article: Article, was: Pieces, now: Pieces }
 
 // Compares the tally with the items that its carton began with. The articles are in order.
 pub fn Tally.recounts(self, items: [Goods]) -> List<Recount> {
-  proved require @is_settled()
+  proved require @fits_a_carton()
   proved require every article: Article { pieces_of(items, article) <= Int.max_value() }
   claim never panics
   claim is_ascending(result.map(recount => recount.article))

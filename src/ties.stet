@@ -1,5 +1,5 @@
 // Finds an order for the moves that a carton made at one instant. Nothing is refused here. If no
-// order can be followed, Dock.repack comes to a move that doesn't fit.
+// order can be followed, Dock.apply_moves comes to a move that doesn't fit.
 import ./dock { Move, can_follow, is_in_time_order, last_pallet }
 import ./freight { Carton }
 
@@ -59,7 +59,7 @@ pub fn untangled(cartons: [Carton], moves: [Move]) -> List<Move> {
 fn tie_of(move: Move) -> (Moment, Text) { (move.at, move.carton) }
 
 // This is Hierholzer's algorithm. It follows unused moves until it's stuck, which can only be at
-// the end of the chain. Then it backs up, settling the chain from its end, and takes each round
+// the end of the chain. Then it backs up, building the chain from its end, and takes each round
 // trip that it had passed by.
 fn chained(start: Str, moves: [Move]) -> List<Move> {
   claim terminates
@@ -67,56 +67,56 @@ fn chained(start: Str, moves: [Move]) -> List<Move> {
   claim if can_chain(start, moves) { is_chain(start, result) }
 
   var exits = moves.group_by(move => move.from)
-  var trail = List<Move>(), settled = List<Move>()
+  var trail = List<Move>(), ending = List<Move>()
   loop {
     decreases 2 * exits.values().sum(unused => unused.size) + trail.size
     invariant every pallet, unused in exits { unused.all(move => move.from == pallet) }
     invariant every move: Move {
-      trail.count_of(move) + settled.count_of(move) + exits_from(exits, move.from).count_of(move)
+      trail.count_of(move) + ending.count_of(move) + exits_from(exits, move.from).count_of(move)
         == moves.count_of(move)
     }
 
-    // The trail is a chain from the start, and what's settled is one to the end.
+    // The trail is a chain from the start, and the ending is one to the end.
     invariant is_chain(start, trail)
     invariant every end: Text {
-      if can_end_on(start, moves, end) { is_chain_back(end, settled) }
+      if can_end_on(start, moves, end) { is_chain_back(end, ending) }
     }
 
-    // Nothing is settled until all the moves from the pallet that it goes to are used.
-    invariant every move in settled { exits_from(exits, move.to).is_empty() }
+    // No move joins the ending until all those from the pallet that it goes to are used.
+    invariant every move in ending { exits_from(exits, move.to).is_empty() }
 
     here = trail.last()?.to else start
     if edit exits.get(here) is some(unused) and unused.pop() is some(next) {
       trail.push(next)
     } else {
       prove every end: Text {
-        if can_end_on(start, moves, end) { here == start_of(end, settled) }
+        if can_end_on(start, moves, end) { here == start_of(end, ending) }
       } by {
-        stuck_where_settled_starts(start, moves, end, trail, settled)
+        stuck_where_ending_starts(start, moves, end, trail, ending)
       }
 
-      settled.push(trail.pop() else break)
+      ending.push(trail.pop() else break)
     }
   }
 
   prove if can_chain(start, moves) {
-    is_permutation(settled, moves) and is_chain(start, settled.reversed())
+    is_permutation(ending, moves) and is_chain(start, ending.reversed())
   } by {
-    all_is_settled(start, moves, settled, exits)
+    ending_is_whole(start, moves, ending, exits)
   }
 
-  settled.reverse()
+  ending.reverse()
 
   // Any moves that are left start from pallets that the carton can't reach.
   for _, unreached in exits {
     invariant every move: Move {
-      settled.count_of(move)
+      ending.count_of(move)
           + (if _rest.has(move.from) { exits_from(exits, move.from).count_of(move) } else { 0 })
         == moves.count_of(move)
     }
 
-    settled.extend(unreached)
+    ending.extend(unreached)
   }
 
-  settled
+  ending
 }

@@ -116,10 +116,10 @@ proof fn nothing_happens(tallies: Map<Text, Tally>, ledger: Ledger, from: Int, t
   }
 }
 
-proof fn all_are_settled(tallies: Map<Text, Tally>, ledger: Ledger, time: Int) {
+proof fn all_fit_a_carton(tallies: Map<Text, Tally>, ledger: Ledger, time: Int) {
   require ledger.is_closed(), pieces_in(ledger.cartons) <= Int.max_value()
   require are_as_before(tallies, ledger, time), ledger.owes_nothing_before(time)
-  claim every _, held in tallies { held.is_settled() }
+  claim every _, held in tallies { held.fits_a_carton() }
 
   prove every id, held in tallies {
     every article: Article { 0 <= held.count(article) <= Int.max_value() }

@@ -102,16 +102,16 @@ proof fn rest_only_gains(used: [Move], moves: [Move], pallet: Str) {
 }
 
 // Anywhere else, the trail would have entered its last pallet once too often.
-proof fn stuck_where_settled_starts(
+proof fn stuck_where_ending_starts(
   start: Str,
   moves: [Move],
   end: Str,
   trail: [Move],
-  settled: [Move],
+  ending: [Move],
 ) {
-  require can_end_on(start, moves, end), is_chain(start, trail), is_chain_back(end, settled)
-  require exhausts(trail + settled, moves, end_of(start, trail))
-  claim end_of(start, trail) == start_of(end, settled)
+  require can_end_on(start, moves, end), is_chain(start, trail), is_chain_back(end, ending)
+  require exhausts(trail + ending, moves, end_of(start, trail))
+  claim end_of(start, trail) == start_of(end, ending)
 
   here = end_of(start, trail)
   prove every order: List<Move> {
@@ -123,45 +123,45 @@ proof fn stuck_where_settled_starts(
   }
 
   chain_balances(start, trail, here)
-  chain_back_balances(end, settled, here)
-  rest_only_gains(trail + settled, moves, here)
+  chain_back_balances(end, ending, here)
+  rest_only_gains(trail + ending, moves, here)
 }
 
-// No move is left from the start, or from where a settled one goes, so a chain meets none.
-proof fn none_is_left(start: Str, order: [Move], settled: [Move], exits: Map<Text, List<Move>>) {
+// No move is left from the start, or from where one in the ending goes, so a chain meets none.
+proof fn none_is_left(start: Str, order: [Move], ending: [Move], exits: Map<Text, List<Move>>) {
   require is_chain(start, order), exits_from(exits, start).is_empty()
-  require every move in settled { exits_from(exits, move.to).is_empty() }
+  require every move in ending { exits_from(exits, move.to).is_empty() }
   require every move in order {
-    settled.has(move) or not exits_from(exits, move.from).is_empty()
+    ending.has(move) or not exits_from(exits, move.from).is_empty()
   }
 
   claim every move in order { exits_from(exits, move.from).is_empty() }
 
-  if order.size > 0 { none_is_left(start, order[..order.size - 1], settled, exits) }
+  if order.size > 0 { none_is_left(start, order[..order.size - 1], ending, exits) }
 }
 
-proof fn all_is_settled(start: Str, moves: [Move], settled: [Move], exits: Map<Text, List<Move>>) {
+proof fn ending_is_whole(start: Str, moves: [Move], ending: [Move], exits: Map<Text, List<Move>>) {
   require can_chain(start, moves), exits_from(exits, start).is_empty()
-  require every move in settled { exits_from(exits, move.to).is_empty() }
+  require every move in ending { exits_from(exits, move.to).is_empty() }
   require every move: Move {
-    settled.count_of(move) + exits_from(exits, move.from).count_of(move) == moves.count_of(move)
+    ending.count_of(move) + exits_from(exits, move.from).count_of(move) == moves.count_of(move)
   }
 
   require every end: Text {
     if can_end_on(start, moves, end) {
-      is_chain_back(end, settled) and start_of(end, settled) == start
+      is_chain_back(end, ending) and start_of(end, ending) == start
     }
   }
 
-  claim is_permutation(settled, moves)
-  claim is_chain(start, settled.reversed())
+  claim is_permutation(ending, moves)
+  claim is_chain(start, ending.reversed())
 
   prove every order: List<Move> {
     if is_permutation(order, moves) and is_chain(start, order) {
       every move in moves { exits_from(exits, move.from).is_empty() }
     }
   } by {
-    none_is_left(start, order, settled, exits)
+    none_is_left(start, order, ending, exits)
   }
 }
 
