@@ -2,8 +2,9 @@
 import ./freight { Article, Carton, Goods, pieces_held, pieces_in, pieces_of }
 import ./ledger as ledgers { Ledger }
 import ./refusal { Refusal, Source }
-import ./settling { Transfer }
+import ./settling
 import ./tally { Recount, Tally }
+import ./transfer { Transfer }
 
 part proofs/dock
 

@@ -6,7 +6,7 @@ import ./loading { Trailer }
 import ./node { Node }
 import ./pack_sizes { NoticePack, PackSizes }
 import ./refusal { Refusal, Source }
-import ./settling { Transfer }
+import ./transfer { Transfer }
 import ./xml { Xml }
 
 // The formats go four deep. The slack lets a misplaced element be refused by its name.

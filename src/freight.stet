@@ -3,6 +3,9 @@ import ./refusal { Refusal, Source }
 
 pub type Pieces = Int where it >= 0
 
+// The pieces in one box, case or other unit.
+pub type PackSize = Int where it >= 1
+
 // A two-letter code, such as MX.
 pub type Country = Text where it.size == 2 and it.bytes.all(letter => letter is 'A'..='Z')
 

@@ -1,8 +1,8 @@
 // The rules for transfers, as claims use them, and what follows from those rules. None of this
 // runs.
 import ./freight { Article, Carton, Goods, pieces_held, pieces_in, pieces_of }
-import ./settling { Transfer }
 import ./tally { Recount, is_ascending }
+import ./transfer { Transfer }
 
 part proofs/ledger
 

@@ -1,14 +1,9 @@
 // Converts quantities in boxes, cases and the like to pieces. Each document has its own pack sizes,
-// since two suppliers rarely mean the same by a "case". But a transfer has to mean the same by its
-// unit as the notice of the carton that it takes from.
-import ./freight { Carton, Pieces }
+// since two suppliers rarely mean the same by a "case".
+import ./freight { PackSize, Pieces }
 import ./node { Node }
-import ./refusal { Refusal }
-import ./settling { Transfer }
 
 const piece = "piece"
-
-pub type PackSize = Int where it >= 1
 
 // The pieces in each unit of each SKU.
 pub type PackSizes { by_sku_and_unit: Map<(Text, Text), PackSize> }
@@ -50,41 +45,4 @@ pub data NoticePack { notice: Text, sku: Text, unit: Text, size: PackSize }
 
 pub fn PackSizes.as_packs_of(self, notice: Str) -> List<NoticePack> {
   @by_sku_and_unit.map(((sku, unit), size) => NoticePack { notice, sku, unit, size })
-}
-
-// Whether no transfer's unit has another size on the notice of the carton that it takes from.
-pub spec fn units_agree(transfers: [Transfer], cartons: [Carton], packs: [NoticePack]) -> Bool {
-  every transfer in transfers {
-    every carton in cartons {
-      every pack in packs {
-        if carton.id == transfer.from
-            and carton.provenance == :received(pack.notice)
-            and pack.sku == transfer.sku
-            and pack.unit == transfer.unit {
-          pack.size == transfer.unit_size
-        }
-      }
-    }
-  }
-}
-
-pub fn check_units(transfers: [Transfer], cartons: Map<Text, Carton>, packs: [NoticePack]) {
-  proved require every id, carton in cartons { carton.id == id }
-  claim never panics
-  claim succeeds == units_agree(transfers, cartons.values(), packs)
-
-  by_name = packs.group_by(pack => (pack.notice, pack.sku, pack.unit))
-  for transfer in transfers {
-    carton = cartons.get(transfer.from) else continue  // Settling will refuse it.
-    :received(notice) = carton.provenance else continue
-    for pack in by_name.get((notice, transfer.sku, transfer.unit)) else [] {
-      if pack.size != transfer.unit_size { fail contradiction(transfer, pack) }
-    }
-  }
-}
-
-fn contradiction(transfer: Transfer, pack: NoticePack) -> Refusal {
-  message = "a {pack.unit} of {pack.sku} is {transfer.unit_size.with_noun("piece")} here, but "
-    + "{pack.size.with_noun("piece")} on carton {transfer.from}'s shipping notice {pack.notice}"
-  Refusal { source: transfer.source, message }
 }

@@ -6,8 +6,8 @@ import ./holding { Hold }
 import ./loading { Trailer }
 import ./pack_sizes { NoticePack }
 import ./refusal { Refusal, Source }
-import ./settling { Transfer }
 import ./ties
+import ./transfer { Transfer }
 
 part proofs/paperwork
 

@@ -1,6 +1,6 @@
 // Transfers that may have been scanned more than once. They could all be real, so each is counted.
 import ./freight { Country, Pieces }
-import ./settling { Transfer }
+import ./transfer { Transfer }
 
 // Whether the two could be scans of one transfer.
 pub spec fn are_alike(first: Transfer, second: Transfer) -> Bool {

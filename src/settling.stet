@@ -1,24 +1,11 @@
 // Works out what the cartons hold once pieces have been transferred between them.
-import ./freight { Article, Carton, Country, Pieces, pieces_in, pieces_of }
+import ./freight { Article, Carton, pieces_in, pieces_of }
 import ./ledger as ledgers { Ledger, gain, is_meant }
-import ./pack_sizes { PackSize }
-import ./refusal { Refusal, Source }
+import ./refusal
 import ./tally { Tally }
+import ./transfer { Transfer }
 
 part proofs/settling
-
-pub data Transfer {
-  at: Moment,
-  from: Text,
-  to: Text,
-  invoice: Text?,
-  sku: Text,
-  origin: Country,
-  pieces: Pieces,
-  unit: Text,
-  unit_size: PackSize,  // by the transfer's own record
-  source: Source,
-}
 
 // Returns what each carton that a transfer names ends with. The transfers may be in any order.
 pub fn settle(cartons: Map<Text, Carton>, transfers: [Transfer]) -> Map<Text, Tally> {
@@ -171,7 +158,7 @@ fn articles_taken(tallies: Map<Text, Tally>, transfers: [Transfer]) -> List<Arti
   claim succeeds == transfers.all(transfer => has_invoice(tallies, transfer))
   claim if succeeds { are_taken(result, tallies, transfers) }
 
-  transfers.map(transfer => transfer.article(tallies))
+  transfers.map(transfer => article_taken(tallies, transfer))
 }
 
 fn hand_over(edit tallies: Map<Text, Tally>, transfers: [Transfer], articles: [Article]) {
@@ -206,28 +193,21 @@ fn hand_over(edit tallies: Map<Text, Tally>, transfers: [Transfer], articles: [A
 }
 
 // The tallies are from just before the transfer's instant.
-fn Transfer.article(self, tallies: Map<Text, Tally>) -> Article {
-  proved require tallies.has(@from)
-  claim succeeds == has_invoice(tallies, self)
+fn article_taken(tallies: Map<Text, Tally>, transfer: Transfer) -> Article {
+  proved require tallies.has(transfer.from)
+  claim succeeds == has_invoice(tallies, transfer)
   claim if succeeds {
-    every article: Article { takes(tallies, self, article) == (article == result) }
+    every article: Article { takes(tallies, transfer, article) == (article == result) }
   }
 
-  invoice = @invoice else match tallies[@from].held_under(@sku, @origin) {
+  Transfer { from, sku, origin, .. } = transfer
+  invoice = transfer.invoice else match tallies[from].held_under(sku, origin) {
     :one_invoice(only) => only
-    :no_invoice => fail @refusal("held no {@sku} from {@origin} just before that time")
-    :several_invoices =>
-      fail @refusal("held {@sku} from {@origin} under several invoices, so one has to be named")
+    :no_invoice => fail transfer.refusal("held no {sku} from {origin} just before that time")
+    :several_invoices => fail transfer.refusal(
+      "held {sku} from {origin} under several invoices, so one has to be named"
+    )
   }
 
-  Article { invoice, sku: @sku, origin: @origin }
-}
-
-fn Transfer.overdrawn(self, article: Article, lacking: i128) -> Refusal {
-  pieces = if lacking == 1 { "1 piece" } else { "{lacking.text().with_commas()} pieces" }
-  @refusal("lacks {pieces} of {@sku} from {@origin} for invoice {article.invoice} at that time")
-}
-
-fn Transfer.refusal(self, fault: Str) -> Refusal {
-  Refusal { source: @source, message: "carton {@from} {fault}" }
+  Article { invoice, sku, origin }
 }

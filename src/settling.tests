@@ -1,4 +1,4 @@
-import ./freight { Goods }
+import ./freight { Goods, Pieces }
 import ./samples { bolts, carton, minute, new_carton, on_line }
 
 fn send(pieces: Pieces, from: Str, to: Str, at: Int = 5, invoice: Text? = "I1") -> Transfer {
