@@ -4,7 +4,7 @@ import ./freight { Carton, Goods }
 import ./holding { Hold }
 import ./loading { Trailer }
 import ./node { Node }
-import ./pack_sizes { NoticePack, PackSizes }
+import ./pack_sizes { PackSizes }
 import ./refusal { Refusal, Source }
 import ./transfer { Transfer }
 import ./xml { Xml }
@@ -17,9 +17,13 @@ const max_encoded_trailer_id = 255 - "trailer-.txt".size
 
 pub data Document { kind: Text, id: Text, source: Source, contents: Contents }
 
-// Whether a trailer list goes by its trailer's id, so that two for one trailer have the same name.
-pub spec fn Document.is_named_for_trailer(self) -> Bool {
-  if @contents is :trailer(trailer) { @kind == "trailer" and @id == trailer.id } else { true }
+// Whether two notices with one id have the same name, and so do two lists for one trailer.
+pub spec fn Document.is_well_named(self) -> Bool {
+  match @contents {
+    :notice(_) => @kind == "shipping-notice"
+    :trailer(trailer) => @kind == "trailer" and @id == trailer.id
+    :invoice(_) | :repacking(_) => true
+  }
 }
 
 pub type Contents =
@@ -28,7 +32,7 @@ pub type Contents =
   | repacking(Repacking)
   | trailer(Trailer)
 
-pub data Notice { pallets: List<Pallet>, packs: List<NoticePack> }
+pub data Notice { pallets: List<Pallet>, sizes: PackSizes }
 pub data Pallet { id: Text, cartons: List<Carton>, source: Source }
 pub data InvoiceLine { number: Text, goods: Goods, source: Source }
 
@@ -40,7 +44,7 @@ pub data Repacking {
 }
 
 pub fn read(file: Str, bytes: [u8]) -> Document {
-  claim if succeeds { result.is_named_for_trailer() }
+  claim if succeeds { result.is_well_named() }
 
   element = Xml.parse(bytes, max_depth) catch e {
     fail Refusal { source: Source { file, line: e.line }, message: e.message }
@@ -73,7 +77,7 @@ fn read_notice(notice: Node) -> Notice {
 
   Notice {
     pallets: notice.children("pallet").map(pallet => read_pallet(pallet, header)),
-    packs: header.sizes.as_packs_of(header.id),
+    sizes: header.sizes,
   }
 }
 

@@ -33,7 +33,7 @@ test "a shipping notice nests items in cartons and pallets" {
   ]
   expect contents_of(notice) == :notice(Notice {
     pallets: [Pallet { id: "P1", cartons, source: on_line(3) }],
-    packs: [NoticePack { notice: "N1", sku: "BOLT", unit: "box", size: 50 }],
+    sizes: PackSizes { by_sku_and_unit: Map.of_pairs([(("BOLT", "box"), 50)]) },
   })
 }
 

@@ -6,7 +6,7 @@ import ./node { Node }
 const piece = "piece"
 
 // The pieces in each unit of each SKU.
-pub type PackSizes { by_sku_and_unit: Map<(Text, Text), PackSize> }
+pub data PackSizes { by_sku_and_unit: Map<(Text, Text), PackSize> }
 
 // Reads a document's <pack> elements. A pack is made of pieces or of an earlier pack, so there
 // can't be a cycle.
@@ -38,11 +38,4 @@ pub fn PackSizes.convert(self, node: Node, sku: Str, quantity: Int, unit: Str) -
 
   size = @get(sku, unit) else fail node.refusal("no <pack> gives the size of a {unit} of {sku}")
   quantity.checked_mul(size) else fail node.refusal("that's too many pieces to count")
-}
-
-// The size that a shipping notice gives to a unit of a SKU.
-pub data NoticePack { notice: Text, sku: Text, unit: Text, size: PackSize }
-
-pub fn PackSizes.as_packs_of(self, notice: Str) -> List<NoticePack> {
-  @by_sku_and_unit.map(((sku, unit), size) => NoticePack { notice, sku, unit, size })
 }

@@ -4,7 +4,7 @@ import ./documents { Document, InvoiceLine, Pallet }
 import ./freight { Carton, pieces_in }
 import ./holding { Hold }
 import ./loading { Trailer }
-import ./pack_sizes { NoticePack }
+import ./pack_sizes { PackSizes }
 import ./refusal { Refusal, Source }
 import ./ties
 import ./transfer { Transfer }
@@ -14,8 +14,8 @@ part proofs/paperwork
 // The moves are in the order that they were made, and new cartons follow the received ones, by id.
 // All else is in the order of the documents' ids, and then as each document has it.
 pub data Paperwork {
-  pallets: List<Text> = [],  // those on the shipping notices, even with no cartons
-  packs: List<NoticePack> = [],
+  pallets: List<Text> = [],             // those on the shipping notices, even with no cartons
+  sizes: Map<Text, PackSizes> = Map(),  // by shipping notice
   cartons: List<Carton> = [],
   lines: List<InvoiceLine> = [],
   moves: List<Move> = [],
@@ -43,10 +43,6 @@ pub fn Paperwork.gather(take documents: List<Document>) -> Paperwork {
   }
 
   claim if succeeds {
-    is_permutation(result.packs, (old documents).flat_map(packs_on))
-  }
-
-  claim if succeeds {
     is_permutation(result.cartons, (old documents).flat_map(cartons_on))
   }
 
@@ -70,8 +66,12 @@ pub fn Paperwork.gather(take documents: List<Document>) -> Paperwork {
     is_permutation(result.holds, (old documents).flat_map(holds_on))
   }
 
+  claim if succeeds and (old documents).all(document => document.is_well_named()) {
+    are_sizes_on(result.sizes, old documents)
+  }
+
   // No trailer has two lists.
-  claim if succeeds and (old documents).all(document => document.is_named_for_trailer()) {
+  claim if succeeds and (old documents).all(document => document.is_well_named()) {
     result.trailers.all_distinct(trailer => trailer.id)
   }
 
@@ -87,7 +87,6 @@ pub fn Paperwork.gather(take documents: List<Document>) -> Paperwork {
 
   documents.sort_by(document => document.id[..])
   proof reordered(documents, old documents, pallet_ids_on)
-  proof reordered(documents, old documents, packs_on)
   proof reordered(documents, old documents, cartons_on)
   proof reordered(documents, old documents, lines_on)
   proof reordered(documents, old documents, trailers_on)
@@ -113,19 +112,23 @@ fn allocation_rank(carton: Carton) -> Str {
 
 fn Paperwork.joined(take documents: List<Document>) -> Paperwork {
   claim result.pallets == (old documents).flat_map(pallet_ids_on)
-  claim result.packs == (old documents).flat_map(packs_on)
   claim result.cartons == (old documents).flat_map(cartons_on)
   claim result.lines == (old documents).flat_map(lines_on)
   claim result.trailers == (old documents).flat_map(trailers_on)
   claim result.moves == (old documents).flat_map(moves_on)
   claim result.transfers == (old documents).flat_map(transfers_on)
   claim result.holds == (old documents).flat_map(holds_on)
+  claim if has_unique_notices(old documents) { are_sizes_on(result.sizes, old documents) }
 
   var paperwork = Paperwork {}
-  for document in take documents {
+  for done, document in take documents {
+    invariant if has_unique_notices(old documents) {
+      are_sizes_on(paperwork.sizes, (old documents)[..done])
+    }
+
     match take document.contents {
       :notice(notice) => {
-        paperwork.packs.append(notice.packs)
+        paperwork.sizes[document.id] = notice.sizes
         for pallet in take notice.pallets {
           paperwork.pallets.push(pallet.id)
           paperwork.cartons.append(pallet.cartons)
@@ -153,8 +156,21 @@ spec fn pallet_ids_on(document: Document) -> [Text] {
   pallets_on(document).map(pallet => pallet.id)
 }
 
-spec fn packs_on(document: Document) -> [NoticePack] {
-  if document.contents is :notice(notice) { notice.packs } else { [] }
+// Whether each notice's sizes are under its id, and there are no others.
+spec fn are_sizes_on(sizes: Map<Text, PackSizes>, documents: [Document]) -> Bool {
+  (every document in documents {
+    if document.contents is :notice(notice) {
+      sizes.get(document.id) is some(kept) and identical(kept, notice.sizes)
+    }
+  })
+    and every id, _ in sizes {
+      documents.any(document => document.id == id and document.contents is :notice(_))
+    }
+}
+
+spec fn has_unique_notices(documents: [Document]) -> Bool {
+  documents.all(document => document.is_well_named())
+    and documents.all_distinct(document => (document.kind, document.id))
 }
 
 spec fn cartons_on(document: Document) -> [Carton] {

@@ -41,7 +41,7 @@ pub fn reconcile(paperwork: Paperwork) -> Reconciliation {
   // refused.
   claim succeeds == is_consistent(paperwork)
   claim if succeeds {
-    units.agree(paperwork.transfers, paperwork.cartons, paperwork.packs)
+    units.agree(paperwork.transfers, paperwork.cartons, paperwork.sizes)
   }
 
   // Cartons. **Each ends up on exactly one trailer, or remains at the dock.**
@@ -142,7 +142,7 @@ fn repacked(paperwork: Paperwork) -> (List<Carton>, Map<Text, List<Recount>>) {
   var floor = Dock.receive(paperwork.cartons)
 
   // This comes first, since a wrong size could also overdraw a carton, which would hide the cause.
-  units.check(paperwork.transfers, floor.cartons, paperwork.packs)
+  units.check(paperwork.transfers, floor.cartons, paperwork.sizes)
 
   // Transfers take no notice of pallets, or moves of items, so they needn't be interleaved.
   recounts = floor.apply_transfers(paperwork.transfers)

@@ -13,7 +13,7 @@ pub spec fn is_consistent(paperwork: Paperwork) -> Bool {
 spec fn can_repack(paperwork: Paperwork) -> Bool {
   opaque
   paperwork.cartons.all_distinct(carton => carton.id)
-    and units.agree(paperwork.transfers, paperwork.cartons, paperwork.packs)
+    and units.agree(paperwork.transfers, paperwork.cartons, paperwork.sizes)
     and ledger_of(paperwork).is_sound()
     and dock.can_follow(paperwork.cartons, paperwork.moves)
     and dock.none_is_early(paperwork.cartons, paperwork.moves)

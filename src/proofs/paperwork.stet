@@ -34,7 +34,7 @@ proof fn judged_alike(now: [Document], before: [Document]) {
 
 // Trailer lists with different names are for different trailers.
 proof fn trailers_differ(documents: [Document]) {
-  claim if documents.all(document => document.is_named_for_trailer())
+  claim if documents.all(document => document.is_well_named())
       and documents.all_distinct(document => (document.kind, document.id)) {
     documents.flat_map(trailers_on).all_distinct(trailer => trailer.id)
   }
