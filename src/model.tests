@@ -2,6 +2,7 @@
 // piece. The model shares no code with the program.
 import random
 import ./documents
+import ./markup
 import ./packing_list
 import ./paperwork { Paperwork }
 import ./reconciliation
@@ -35,14 +36,21 @@ data Placed {
 }
 
 // How the day ends.
-data Model { cartons: List<Placed>, pieces: List<Piece>, unfilled: List<Slot>, holds: List<Hold> }
+data Model {
+  world: World,
+  rework: Rework,
+  cartons: List<Placed>,
+  pieces: List<Piece>,
+  unfilled: List<Slot>,
+}
 
 // Returns the pallet that each carton ends on.
-fn follow_moves(world: World, moves: [Move], rework: Rework) -> List<Pallet> {
+fn follow_moves(world: World, rework: Rework) -> List<Pallet> {
   var pallets = world.cartons.map(carton => carton.pallet)
-  by_time = worlds.order_of(moves.map(move => move.step)).map(at => moves[at])
-  for (minute, id) in Set.of(by_time.map(move => (move.step.minute, move.carton))) {
-    tied = moves.filter(move => move.step.minute == minute and move.carton == id)
+  moves = rework.moves
+  by_time = worlds.order_of(moves.map(move => move.stamp)).map(at => moves[at])
+  for (minute, id) in Set.of(by_time.map(move => (move.stamp.minute, move.carton))) {
+    tied = moves.filter(move => move.stamp.minute == minute and move.carton == id)
     if rework_model.why_absent(world, rework, id, minute) is some(message) {
       fail Contradiction { messages: [message] }
     }
@@ -59,7 +67,7 @@ fn follow_moves(world: World, moves: [Move], rework: Rework) -> List<Pallet> {
 fn end_of_any_order(start: Pallet, moves: [Move]) -> Pallet? {
   if moves.is_empty() { return start }
   for to in Pallet.all {
-    first = moves.find_where(move => move.from == start and move.step.to == to) else continue
+    first = moves.find_where(move => move.from == start and move.to == to) else continue
     if end_of_any_order(to, moves[..first] + moves[first + 1..]) is some(end) { return end }
   }
 
@@ -70,7 +78,7 @@ fn end_of_any_order(start: Pallet, moves: [Move]) -> Pallet? {
 fn objections(start: Pallet, moves: [Move]) -> List<Text> {
   var messages = List<Text>()
   for at, move in moves {
-    for was in [start] + (moves[..at] + moves[at + 1..]).map(other => other.step.to) {
+    for was in [start] + (moves[..at] + moves[at + 1..]).map(other => other.to) {
       if was == move.from { continue }
       messages.push("carton {move.carton} was on pallet {was} at that time, not on {move.from}")
     }
@@ -80,10 +88,10 @@ fn objections(start: Pallet, moves: [Move]) -> List<Text> {
 }
 
 // Returns the cartons in the order that their goods are allocated.
-fn placed_cartons(world: World, moves: [Move], rework: Rework) -> List<Placed> {
+fn placed_cartons(world: World, rework: Rework) -> List<Placed> {
   began = rework_model.first_items(world, rework)
   ended = rework_model.last_items(world, rework)
-  pallets = follow_moves(world, moves, rework)
+  pallets = follow_moves(world, rework)
   var order = List<(Int, Notice?)>()
   for notice in Notice.all {
     for arrived_on in world.pallets_on(notice) {
@@ -120,8 +128,8 @@ fn check_holds(world: World, holds: [Hold]) {
   if not messages.is_empty() { fail Contradiction { messages } }
 }
 
-fn Model.of(world: World, moves: [Move], rework: Rework) -> Model {
-  cartons = placed_cartons(world, moves, rework)
+fn Model.of(world: World, rework: Rework) -> Model {
+  cartons = placed_cartons(world, rework)
   check_holds(world, rework.holds)
   var pieces = List<Piece>(), slots = List<Slot>()
   for carton in cartons {
@@ -135,7 +143,7 @@ fn Model.of(world: World, moves: [Move], rework: Rework) -> Model {
   }
 
   fill(edit slots, edit pieces)
-  Model { cartons, pieces, unfilled: slots, holds: rework.holds }
+  Model { world, rework, cartons, pieces, unfilled: slots }
 }
 
 // Each piece takes the first slot for its article. Then each that's left takes the first slot that
@@ -266,17 +274,17 @@ fn Model.contents(self, pallet: Pallet) -> Text {
 
 fn Model.held(self) -> List<Text> {
   Pallet.all.filter_map(pallet => {
-    hold = try @holds.first_where(each => each.pallet == pallet)
+    hold = try @rework.holds.first_where(each => each.pallet == pallet)
     invoiced = @pieces_on(pallet).count(piece => piece.row.fate is :filled(_))
     note = if invoiced == 0 { "" } else { ", including {counted(invoiced, "invoiced piece")}" }
     "Held: pallet {pallet} stays at the dock with {@contents(pallet)}{note} ({hold.reason})"
   })
 }
 
-fn Model.shortages(self, world: World) -> List<Text> {
+fn Model.shortages(self) -> List<Text> {
   var flags = List<Text>()
   for invoice in Invoice.all {
-    for number, line in world.lines {
+    for number, line in @world.lines {
       missing = @unfilled.count(slot => slot.line == number)
       if line.article.invoice != invoice or missing == 0 { continue }
       flags.push(
@@ -289,7 +297,7 @@ fn Model.shortages(self, world: World) -> List<Text> {
   flags
 }
 
-fn Model.flag(self, row: Row, world: World) -> Text? {
+fn Model.flag(self, row: Row) -> Text? {
   pieces = @pieces.filter(piece => piece.row == row)
   ids = Set.of(pieces.map(piece => "{piece.carton}")).keys()
   found = "({row.place.label()}, carton{if ids.size == 1 { "" } else { "s" }} {ids.join(", ")})"
@@ -299,18 +307,20 @@ fn Model.flag(self, row: Row, world: World) -> Text? {
     :filled(_) => none
     :mismatched(line, declared) => "ORIGIN MISMATCH: {goods}, where invoice {invoice} line {line} "
       + "declares {declared.code()} {found}"
-    :spare if world.lines.any(line => line.article.invoice == invoice) =>
+    :spare if @world.lines.any(line => line.article.invoice == invoice) =>
       "SURPLUS: {goods}, beyond invoice {invoice} {found}"
     :spare => "SURPLUS: {goods}, for invoice {invoice}, of which no lines were given {found}"
   }
 }
 
 // A world's new cartons start on pallets that its notices have.
-fn unknown_holds(world: World, moves: [Move], holds: [Hold]) -> List<Pallet> {
+fn unknown_holds(world: World, rework: Rework) -> List<Pallet> {
   named = Notice.all.flat_map(notice => world.pallets_on(notice))
-    + moves.map(move => move.from)
-    + moves.map(move => move.step.to)
-  Pallet.all.filter(pallet => holds.any(hold => hold.pallet == pallet) and not named.has(pallet))
+    + rework.moves.map(move => move.from)
+    + rework.moves.map(move => move.to)
+  Pallet.all.filter(
+    pallet => rework.holds.any(hold => hold.pallet == pallet) and not named.has(pallet)
+  )
 }
 
 // What a transfer says, whatever its record, time zone and unit.
@@ -332,27 +342,27 @@ fn repeated_transfers(transfers: [Transfer]) -> List<Text> {
   flags.sorted()
 }
 
-fn Model.flags(self, world: World, moves: [Move], transfers: [Transfer]) -> List<Text> {
-  var flags = @shortages(world)
-  flags += @rows().sorted_by(row => stage(row.fate)).filter_map(row => @flag(row, world))
+fn Model.flags(self) -> List<Text> {
+  var flags = @shortages()
+  flags += @rows().sorted_by(row => stage(row.fate)).filter_map(row => @flag(row))
   for trailer in [Destination.t1, :t2] {
     for pallet in Pallet.all {
-      if world.destinations[Int(pallet)] != trailer { continue }
+      if @world.destinations[Int(pallet)] != trailer { continue }
       if @cartons.any(carton => carton.pallet == pallet) { continue }
       flags.push("EMPTY PALLET: trailer {trailer} lists pallet {pallet}, which holds no cartons")
     }
   }
 
-  for pallet in unknown_holds(world, moves, @holds) {
+  for pallet in unknown_holds(@world, @rework) {
     flags.push(
       "UNKNOWN HOLD: pallet {pallet} is held, but no shipping notice, move or new carton names it"
     )
   }
 
-  flags += repeated_transfers(transfers)
+  flags += repeated_transfers(@rework.transfers)
   for pallet in Pallet.all {
     if not @cartons.any(carton => carton.pallet == pallet and carton.place == :dock) { continue }
-    if @holds.any(hold => hold.pallet == pallet) { continue }
+    if @rework.holds.any(hold => hold.pallet == pallet) { continue }
     flags.push(
       "LEFT AT THE DOCK: pallet {pallet} is on no trailer list, and holds {@contents(pallet)}"
     )
@@ -367,9 +377,9 @@ fn Model.flags(self, world: World, moves: [Move], transfers: [Transfer]) -> List
 
 data Printed { lists: List<Page>, report: List<Text>, has_flags: Bool }
 
-fn expected(world: World, moves: [Move], rework: Rework = Rework {}) -> Printed {
-  model = Model.of(world, moves, rework)
-  flags = model.flags(world, moves, rework.transfers)
+fn expected(world: World, rework: Rework) -> Printed {
+  model = Model.of(world, rework)
+  flags = model.flags()
   var lines: List<Text> = [
     "Trailer t1: {model.totals(:t1)}",
     "Trailer t2: {model.totals(:t2)}",
@@ -399,10 +409,10 @@ test "the lists and the report agree with a model that follows each piece" (
   world: World,
   seed: u64,
 ) {
-  moves = world.moves()
-  var texts = world.documents(moves), rng = random.new(seed)
+  rework = world.rework()
+  var texts = world.documents(rework), rng = random.new(seed)
   rng.shuffle(edit texts)
-  expect actual(texts) == expected(world, moves)
+  expect actual(texts) == expected(world, rework)
 }
 
 // A mistake in writing down one move. It may do no harm, or show only at a later move.
@@ -417,8 +427,8 @@ fn Slip.apply(self, edit moves: List<Move>, at: Size) {
     :written_twice => moves.push(moves[at])
     :carton(id) => moves[at].carton = id
     :from(pallet) => moves[at].from = pallet
-    :to(pallet) => moves[at].step.to = pallet
-    :time(minute) => moves[at].step.minute = minute
+    :to(pallet) => moves[at].to = pallet
+    :time(minute) => moves[at].stamp.minute = minute
   }
 }
 
@@ -427,9 +437,10 @@ test "a slip in a move is refused just when the model can't follow it" (
   slip: Slip,
   pick: u8,
 ) {
-  var moves = world.moves()
-  if not moves.is_empty() { slip.apply(edit moves, Int(pick) % moves.size) }
-  expect_as_modeled(world, moves)
+  var rework = world.rework()
+  count = rework.moves.size
+  if count > 0 { slip.apply(edit rework.moves, Int(pick) % count) }
+  expect_as_modeled(world, rework)
 }
 
 test "it makes no difference which record has a move, or where" (
@@ -440,24 +451,24 @@ test "it makes no difference which record has a move, or where" (
   // Two cartons make all the moves at two times, so that most of the moves are tied.
   var world = copy day, rng = random.new(seed)
   for edit step in world.steps {
-    (step.carton, step.minute) = (step.carton % 2, step.minute % 2)
+    (step.carton, step.stamp.minute) = (step.carton % 2, step.stamp.minute % 2)
   }
 
-  var moves = world.moves()
-  if slip is some(made) and not moves.is_empty() { made.apply(edit moves, rng.below(moves.size)) }
-  rng.shuffle(edit moves)
-  for edit move in moves {
-    move.step.record = if rng.below(2) == 0 { :r1 } else { :r2 }
+  var rework = world.rework()
+  count = rework.moves.size
+  if slip is some(made) and count > 0 { made.apply(edit rework.moves, rng.below(count)) }
+  rng.shuffle(edit rework.moves)
+  for edit move in rework.moves {
+    move.stamp.record = if rng.below(2) == 0 { :r1 } else { :r2 }
   }
 
-  expect_as_modeled(world, moves)
+  expect_as_modeled(world, rework)
 }
 
 test "new cartons and transfers give the model's lists and report" (world: World, seed: u64) {
   var rng = random.new(seed)
-  moves = world.moves()
   rework = rework_model.sound_rework(world, edit rng)
-  expect actual(world.documents(moves, rework)) == expected(world, moves, rework)
+  expect actual(world.documents(rework)) == expected(world, rework)
 }
 
 test "a slip in a transfer or a new carton is refused just when the model can't follow it" (
@@ -467,7 +478,7 @@ test "a slip in a transfer or a new carton is refused just when the model can't 
   var rng = random.new(seed)
   var rework = rework_model.sound_rework(world, edit rng)
   rework_model.make_slip(world, edit rework, edit rng)
-  expect_as_modeled(world, world.moves(), rework)
+  expect_as_modeled(world, rework)
 }
 
 // How a second scan of a transfer differs from the first. It may not differ at all.
@@ -510,7 +521,7 @@ test "a second scan of a transfer is flagged just when it says the same as anoth
   // The same pieces go back at once, so that the second scan seldom overdraws its carton.
   back = Transfer { ..scan, from: scan.to, to: scan.from, has_invoice: true }
   rework.transfers += [scan, back]
-  expect_as_modeled(world, world.moves(), rework)
+  expect_as_modeled(world, rework)
 }
 
 const packings: List<(Sku, Unit)> = [(:bolt, :box), (:bolt, :case), (:nut, :box), (:nut, :case)]
@@ -518,21 +529,17 @@ const packings: List<(Sku, Unit)> = [(:bolt, :box), (:bolt, :case), (:nut, :box)
 // A document's size for each of the packings, if it has one.
 type Sizes = [Quantity?; 4]
 
-fn packs(sizes: Sizes) -> Text {
-  var text = ""
-  for at, (sku, unit) in packings {
-    size = sizes[at] else continue
-    text.add("<pack sku='{sku}' unit='{unit}' contains='{size}' of='piece'/>")
-  }
-
-  text
+fn elements_for(sizes: Sizes) -> List<Text> {
+  List.filled_by(packings.size, at => at).filter_map(at => {
+    (sku, unit) = packings[at]
+    markup.pack(unit.name, try sizes[at], sku: sku.name)
+  })
 }
 
 // It brings one carton, which has its id, and 9 pieces of each SKU.
 fn notice_with(id: Int, sizes: Sizes) -> Text {
-  items = Sku.all.map(sku => "<item sku='{sku}' quantity='9' unit='piece' origin='MX'/>")
-  "<shipping-notice id='n{id}' invoice='i1'>{packs(sizes)}<pallet id='p{id}'>"
-    + "<carton id='{id}'>{items.join("")}</carton></pallet></shipping-notice>"
+  carton = markup.carton("{id}", Sku.all.map(sku => markup.goods(9, sku.name)))
+  markup.notice("n{id}", elements_for(sizes) + [markup.pallet("p{id}", carton)])
 }
 
 test "a pack that leaves a carton is as large as its notice says, or the run is refused" (
@@ -542,12 +549,11 @@ test "a pack that leaves a carton is as large as its notice says, or the run is 
   (from, at) = (each(0..2), each(0..4))
   (sku, unit) = packings[at]
   size = record[at] else return
-  transfer = "<transfer at='2027-01-07T08:00:00Z' from='{from}' to='{1 - from}' sku='{sku}' "
-    + "quantity='2' unit='{unit}' origin='MX'/>"
+  transfer = markup.transfer("{from}", "{1 - from}", markup.goods(2, sku.name, unit: unit.name))
   texts: List<Text> = [
     notice_with(0, notices[0]),
     notice_with(1, notices[1]),
-    "<repacking id='r1'>{packs(record)}{transfer}</repacking>",
+    markup.record("r1", elements_for(record) + [transfer]),
   ]
 
   real_size = notices[from][at] else size
@@ -556,7 +562,7 @@ test "a pack that leaves a carton is as large as its notice says, or the run is 
       == "a {unit} of {sku} is {counted(size, "piece")} here, "
         + "but {counted(real_size, "piece")} on carton {from}'s shipping notice n{from}"
   } else {
-    expect actual(texts).lists[0].lines.has("p{from} {from} n{from} i1 {sku} MX {9 - 2 * size}")
+    expect actual(texts).lists[0].lines.has("p{from} {from} n{from} INV-1 {sku} MX {9 - 2 * size}")
   }
 }
 
@@ -582,7 +588,7 @@ test "holds give the model's report, and one more is refused just when the model
   rework.holds = sound_holds(world, holds)
   if extra is some(hold) { rework.holds.push(hold) }
   rng.shuffle(edit rework.holds)
-  expect_as_modeled(world, world.moves(), rework)
+  expect_as_modeled(world, rework)
 }
 
 // Returns the report without the lines that a hold may add or take away.
@@ -597,12 +603,12 @@ test "holds change no list and no flag on goods, and only an unknown one flags a
   world: World,
   holds: List<Hold>,
 ) {
-  (moves, sound) = (world.moves(), sound_holds(world, holds))
-  plain = actual(world.documents(moves))
-  held = actual(world.documents(moves, Rework { holds: sound }))
+  rework = Rework { ..world.rework(), holds: sound_holds(world, holds) }
+  plain = actual(world.documents(world.rework()))
+  held = actual(world.documents(rework))
   expect held.lists == plain.lists
   expect held.apart_from_holds() == plain.apart_from_holds()
-  expect held.has_flags == (plain.has_flags or unknown_holds(world, moves, sound).size > 0)
+  expect held.has_flags == (plain.has_flags or unknown_holds(world, rework).size > 0)
 }
 
 // Adds up the numbers that come straight after `label`.
@@ -632,7 +638,7 @@ test "the report tells of every invoiced piece that doesn't leave on a trailer" 
   holds = Pallet.all.map(pallet => Hold { pallet, reason: :extras, record: :r1 })
   rework.holds = sound_holds(world, holds)
 
-  printed = actual(world.documents(world.moves(), rework))
+  printed = actual(world.documents(rework))
   shipped =
     printed.lists.filter(list => list.name != "dock.txt").sum(list => list.pieces_invoiced())
   told = ["SHORTAGE: ", "ORIGIN MISMATCH: ", "including "].sum(
@@ -641,9 +647,9 @@ test "the report tells of every invoiced piece that doesn't leave on a trailer" 
   expect shipped + told == world.lines.sum(line => line.pieces(invoice_box))
 }
 
-fn expect_as_modeled(world: World, moves: [Move], rework: Rework = Rework {}) {
-  texts = world.documents(moves, rework)
-  printed = expected(world, moves, rework) catch contradiction {
+fn expect_as_modeled(world: World, rework: Rework) {
+  texts = world.documents(rework)
+  printed = expected(world, rework) catch contradiction {
     expect why_refused(texts) is some(message) and contradiction.messages.has(message)
     return
   }
@@ -658,7 +664,7 @@ fn why_refused(texts: [Text]) -> Text? {
 
 // Returns the world's documents, with one more element at the end of the one that has this id.
 fn with_element(world: World, id: Str, element: Str) -> List<Text> {
-  var texts = world.documents(world.moves())
+  var texts = world.documents(world.rework())
   edit text = texts.first_where(each => each.contains(" id='{id}'")) else panic("no such document")
   text.insert(text.find_last('<') else panic("no closing tag"), element)
   texts
@@ -713,7 +719,7 @@ test "a trailer can list one more pallet just when none lists it" (
 }
 
 test "no document can be given twice" (world: World, pick: u8) {
-  texts = world.documents(world.moves())
+  texts = world.documents(world.rework())
   again = texts[Int(pick) % texts.size]
   (kind, some(rest)) = again[1..].cut_text(" id='") else panic("no id")
   expect why_refused(texts + [again]) == "{kind} {rest[..2]} already appears at x:1"

@@ -124,12 +124,13 @@ fn article_meant(transfer: Transfer, held: [Article]) -> Article {
   fail Contradiction { messages: ["carton {transfer.from} held {fault}"] }
 }
 
-// Makes some of the cartons new. Few random transfers can be made, so this tries many.
+// Adds to the world's moves, and makes some of the cartons new. Few random transfers can be made,
+// so this tries many.
 pub fn sound_rework(world: World, edit rng: Rng) -> Rework {
-  var rework = Rework {}, ids = List.filled_by(world.cartons.size, id => id)
+  var rework = world.rework(), ids = List.filled_by(world.cartons.size, id => id)
   rng.shuffle(edit ids)
   for id in ids {
-    minutes = world.moves().filter(move => move.carton == id).map(move => move.step.minute)
+    minutes = rework.moves.filter(move => move.carton == id).map(move => move.stamp.minute)
     if rng.below(3) == 0 {
       rework.started[id] = any_stamp(edit rng, minutes.min() else 2)
     }

@@ -1,4 +1,5 @@
-// A generated day at the dock, and its paperwork as XML, for model.tests.
+// A generated day at the dock, and its paperwork as XML, for the model.
+import ./markup { pack }
 
 // There are few of each thing, so that generated goods often compete for the same lines, and moves
 // often have the same time.
@@ -38,7 +39,12 @@ pub data Entry { article: Article, quantity: Quantity, unit: Unit }
 
 // p5 is on no notice, so only a move can start it.
 pub data Parcel { pallet: Pallet, items: List<Entry> } where pallet != :p5, items.size <= 4
-pub data Step { carton: u8, to: Pallet, minute: Minute, zone: Zone, record: Record }
+
+// When something was done, and which record says so.
+pub data Stamp { minute: Minute, zone: Zone, record: Record }
+
+// A move as it's drawn. Any number picks a carton, and the pallet that it's from is worked out.
+pub data Step { carton: u8, to: Pallet, stamp: Stamp }
 
 // A carton's id and a line's number are their positions, and a pallet's position picks its notice
 // and its destination.
@@ -62,15 +68,28 @@ pub fn World.pallets_on(self, notice: Notice) -> List<Pallet> {
   Pallet.all.filter(pallet => @notices.get(Int(pallet)) == notice)
 }
 
-pub data Move { carton: Int, from: Pallet, step: Step }
+pub data Move { carton: Int, from: Pallet, to: Pallet, stamp: Stamp }
+pub data Transfer { from: Int, to: Int, entry: Entry, has_invoice: Bool, stamp: Stamp }
 
-// Returns the steps' positions by time, then by record, and then as written.
-pub fn order_of(steps: [Step]) -> List<Int> {
+pub type Reason = customs | extras
+pub data Hold { pallet: Pallet, reason: Reason, record: Record }
+
+// All that the repacking records say was done to a world's cartons, as it's written. A carton
+// that's started is new, so it's left off its notice, and has none of its items.
+pub data Rework {
+  moves: List<Move> = [],
+  started: Map<Int, Stamp> = Map(),
+  transfers: List<Transfer> = [],
+  holds: List<Hold> = [],
+}
+
+// Returns the stamps' positions by time, then by record, and then as written.
+pub fn order_of(stamps: [Stamp]) -> List<Int> {
   var order = List<Int>()
   for minute in 0..=last_minute {
     for record in Record.all {
-      for at, step in steps {
-        if step.minute == minute and step.record == record { order.push(at) }
+      for at, stamp in stamps {
+        if stamp.minute == minute and stamp.record == record { order.push(at) }
       }
     }
   }
@@ -78,49 +97,31 @@ pub fn order_of(steps: [Step]) -> List<Int> {
   order
 }
 
-// Returns the moves as they're written, which isn't the order that they were made in.
-pub fn World.moves(self) -> List<Move> {
-  if @cartons.is_empty() { return [] }
+// Returns just the world's steps, as moves. They aren't written in the order that they were made.
+pub fn World.rework(self) -> Rework {
+  if @cartons.is_empty() { return Rework {} }
   var pallets = @cartons.map(carton => carton.pallet)
-  var moves = @steps.map(step => Move { carton: Int(step.carton) % @cartons.size, from: :p1, step })
-  for at in order_of(@steps) {
+  var moves = @steps.map(step => {
+    Move { carton: Int(step.carton) % @cartons.size, from: :p1, to: step.to, stamp: step.stamp }
+  })
+
+  for at in order_of(@steps.map(step => step.stamp)) {
     edit move = moves[at]
-    move.from = replace(edit pallets[move.carton], move.step.to)
+    move.from = replace(edit pallets[move.carton], move.to)
   }
 
-  moves
+  Rework { moves }
 }
 
-// When something was done, and which record says so.
-pub data Stamp { minute: Minute, zone: Zone, record: Record }
-
-pub data Transfer { from: Int, to: Int, entry: Entry, has_invoice: Bool, stamp: Stamp }
-
-pub type Reason = customs | extras
-pub data Hold { pallet: Pallet, reason: Reason, record: Record }
-
-// What's done to a world's cartons besides moving them. One that's started is new, so it's left off
-// its notice, and has none of its items.
-pub data Rework {
-  started: Map<Int, Stamp> = Map(),
-  transfers: List<Transfer> = [],
-  holds: List<Hold> = [],
-}
-
-pub fn World.documents(self, moves: [Move], rework: Rework = Rework {}) -> List<Text> {
+pub fn World.documents(self, rework: Rework) -> List<Text> {
   Notice.all.map(id => @notice(id, rework))
     + Invoice.all.map(id => @invoice(id))
-    + Record.all.map(id => @repacking(id, moves, rework))
+    + Record.all.map(id => @repacking(id, rework))
     + [@trailer(:t1), @trailer(:t2)]
 }
 
 fn packs(box: Int) -> Text {
-  Sku.all
-    .map(sku => {
-      "<pack sku='{sku}' unit='box' contains='{box}' of='piece'/>"
-        + "<pack sku='{sku}' unit='case' contains='2' of='box'/>"
-    })
-    .join("")
+  Sku.all.map(sku => pack("box", box, sku: sku.name) + pack("case", 2, "box", sku.name)).join("")
 }
 
 fn Entry.attributes(self) -> Text {
@@ -161,17 +162,16 @@ fn World.trailer(self, id: Destination) -> Text {
   "<trailer id='{id}'>{pallets.map(pallet => "<pallet id='{pallet}'/>").join("")}</trailer>"
 }
 
-fn time(minute: Minute, zone: Zone) -> Text {
-  "2027-01-07T{zone.hour}:{minute.zero_pad(2)}:00{zone.offset}"
+fn Stamp.time(self) -> Text {
+  "2027-01-07T{@zone.hour}:{@minute.zero_pad(2)}:00{@zone.offset}"
 }
 
-fn World.repacking(self, id: Record, moves: [Move], rework: Rework) -> Text {
+fn World.repacking(self, id: Record, rework: Rework) -> Text {
   var text = "<repacking id='{id}'>"
-  for move in moves {
-    step = move.step
-    if step.record != id { continue }
-    at = time(step.minute, step.zone)
-    text.add("<move at='{at}' carton='{move.carton}' from='{move.from}' to='{step.to}'/>")
+  for move in rework.moves {
+    Move { carton, from, to, stamp } = move
+    if stamp.record != id { continue }
+    text.add("<move at='{stamp.time()}' carton='{carton}' from='{from}' to='{to}'/>")
   }
 
   if not rework.transfers.is_empty() { text.add(packs(id.box)) }
@@ -181,8 +181,7 @@ fn World.repacking(self, id: Record, moves: [Move], rework: Rework) -> Text {
 
   for carton, stamp in rework.started {
     if stamp.record != id { continue }
-    at = time(stamp.minute, stamp.zone)
-    text.add("<new-carton at='{at}' id='{carton}' pallet='{@cartons[carton].pallet}'/>")
+    text.add("<new-carton at='{stamp.time()}' id='{carton}' pallet='{@cartons[carton].pallet}'/>")
   }
 
   for hold in rework.holds {
@@ -196,6 +195,5 @@ fn World.repacking(self, id: Record, moves: [Move], rework: Rework) -> Text {
 
 fn Transfer.element(self) -> Text {
   invoice = if @has_invoice { "invoice='{@entry.article.invoice}'" } else { "" }
-  "<transfer at='{time(@stamp.minute, @stamp.zone)}' from='{@from}' to='{@to}' "
-    + "{@entry.attributes()} {invoice}/>"
+  "<transfer at='{@stamp.time()}' from='{@from}' to='{@to}' " + "{@entry.attributes()} {invoice}/>"
 }
