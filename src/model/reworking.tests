@@ -1,8 +1,7 @@
-// The part of model.tests's model that follows each piece from carton to carton, and random
-// transfers for it to follow. It knows nothing of the order in which they're written.
-import random { Rng }
+// The part of the model that follows cartons from pallet to pallet, and each piece from carton to
+// carton. It knows nothing of the order in which moves and transfers are written.
 import ./worlds {
-  Article, Entry, Invoice, Minute, Origin, Record, Rework, Sku, Stamp, Transfer, Unit, World, Zone,
+  Article, Entry, Hold, Invoice, Minute, Move, Origin, Pallet, Rework, Sku, Transfer, World,
   last_minute,
 }
 
@@ -45,7 +44,7 @@ pub fn last_items(world: World, rework: Rework) -> List<List<(Article, Int)>> {
   items
 }
 
-pub fn why_absent(world: World, rework: Rework, id: Int, minute: Minute) -> Text? {
+fn why_absent(world: World, rework: Rework, id: Int, minute: Minute) -> Text? {
   if id >= world.cartons.size { return "carton {id} is on no shipping notice" }
   started = try rework.started.get(id)
   if minute < started.minute { "carton {id} wasn't started until later, at x:1" } else { none }
@@ -124,64 +123,62 @@ fn article_meant(transfer: Transfer, held: [Article]) -> Article {
   fail Contradiction { messages: ["carton {transfer.from} held {fault}"] }
 }
 
-// Adds to the world's moves, and makes some of the cartons new. Few random transfers can be made,
-// so this tries many.
-pub fn sound_rework(world: World, edit rng: Rng) -> Rework {
-  var rework = world.rework(), ids = List.filled_by(world.cartons.size, id => id)
-  rng.shuffle(edit ids)
-  for id in ids {
-    minutes = rework.moves.filter(move => move.carton == id).map(move => move.stamp.minute)
-    if rng.below(3) == 0 {
-      rework.started[id] = any_stamp(edit rng, minutes.min() else 2)
+// Returns the pallet that each carton ends on.
+pub fn follow_moves(world: World, rework: Rework) -> List<Pallet> {
+  var pallets = world.cartons.map(carton => carton.pallet)
+  moves = rework.moves
+  by_time = worlds.order_of(moves.map(move => move.stamp)).map(at => moves[at])
+  for (minute, id) in Set.of(by_time.map(move => (move.stamp.minute, move.carton))) {
+    tied = moves.filter(move => move.stamp.minute == minute and move.carton == id)
+    if why_absent(world, rework, id, minute) is some(message) {
+      fail Contradiction { messages: [message] }
+    }
+
+    start = pallets[id]
+    pallets[id] = end_of_any_order(start, tied)
+      else fail Contradiction { messages: objections(start, tied) }
+  }
+
+  pallets
+}
+
+// Tries each move that could come first, though not two that go to the same pallet.
+fn end_of_any_order(start: Pallet, moves: [Move]) -> Pallet? {
+  if moves.is_empty() { return start }
+  for to in Pallet.all {
+    first = moves.find_where(move => move.from == start and move.to == to) else continue
+    if end_of_any_order(to, moves[..first] + moves[first + 1..]) is some(end) { return end }
+  }
+
+  none
+}
+
+// Any of the moves may be blamed, for not starting where the carton was or another one put it.
+fn objections(start: Pallet, moves: [Move]) -> List<Text> {
+  var messages = List<Text>()
+  for at, move in moves {
+    for was in [start] + (moves[..at] + moves[at + 1..]).map(other => other.to) {
+      if was == move.from { continue }
+      messages.push("carton {move.carton} was on pallet {was} at that time, not on {move.from}")
     }
   }
 
-  for _ in 0..40 {
-    var longer = copy rework
-    longer.transfers += any_chain(world, edit rng)
-    _ = last_items(world, longer) catch _ { continue }
-    rework = longer
-  }
-
-  rng.shuffle(edit rework.transfers)
-  rework
+  messages
 }
 
-// The slip may do no harm, or show only at a later transfer or move.
-pub fn make_slip(world: World, edit rework: Rework, edit rng: Rng) {
-  match rng.below(5) {
-    0 => rework.transfers += any_chain(world, edit rng)
-    1 => { _ = rework.transfers.pop() }
-    2 => if edit rework.transfers.get(0) is some(transfer) { transfer.has_invoice = false }
-    3 => if edit rework.transfers.get(0) is some(transfer) { transfer.stamp = any_stamp(edit rng) }
-    else => for _, edit stamp in rework.started { stamp = any_stamp(edit rng) }
-  }
-}
+pub fn check_holds(world: World, holds: [Hold]) {
+  var messages = List<Text>()
+  for pallet in Pallet.all {
+    times = holds.count(hold => hold.pallet == pallet)
+    place = world.destinations[Int(pallet)]
+    if times > 1 {
+      messages.push("a hold on pallet {pallet} already appears at x:1")
+    }
 
-// Returns one to three transfers at one time, each of which passes on the goods of the one before.
-// They may go round in a circle, or name a carton that the world doesn't have.
-fn any_chain(world: World, edit rng: Rng) -> List<Transfer> {
-  received = world.cartons.flat_map(carton => carton.items.map(item => item.article))
-  entry = Entry {
-    article: one_of(edit rng, received + [one_of(edit rng, articles())]),
-    quantity: 1 + rng.below(3),
-    unit: one_of(edit rng, Unit.all),
+    if times > 0 and place != :dock {
+      messages.push("pallet {pallet} is held, but trailer {place} lists it")
+    }
   }
 
-  stamp = any_stamp(edit rng)
-  stops = List.filled_by(2 + rng.below(3), _ => rng.below(world.cartons.size + 1))
-  List.filled_by(stops.size - 1, at => {
-    Transfer { from: stops[at], to: stops[at + 1], entry, has_invoice: rng.below(3) > 0, stamp }
-  })
+  if not messages.is_empty() { fail Contradiction { messages } }
 }
-
-// By default there are few minutes to choose from, so that many transfers have the same time.
-fn any_stamp(edit rng: Rng, latest: Minute = 3) -> Stamp {
-  Stamp {
-    minute: rng.below(latest + 1),
-    zone: one_of(edit rng, Zone.all),
-    record: one_of(edit rng, Record.all),
-  }
-}
-
-fn one_of<T: Copy>(edit rng: Rng, choices: [T]) -> T { choices[rng.below(choices.size)] }

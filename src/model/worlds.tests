@@ -1,5 +1,5 @@
 // A generated day at the dock, and its paperwork as XML, for the model.
-import ./markup { pack }
+import ../markup { pack }
 
 // There are few of each thing, so that generated goods often compete for the same lines, and moves
 // often have the same time.
