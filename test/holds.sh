@@ -2,6 +2,7 @@
 # Runs the built program, $PROGRAM, on 100,000 holds, and twice as many pallets. Any step that
 # compared each hold with every other hold, carton or listed pallet would take minutes.
 set -eu
+. "$(dirname "$0")/helpers.sh"
 n=${HOLDS:-100000}  # a multiple of 10, but not of 7,919
 
 # The pallets H0, H1 and so on are held, in a scattered order, but every tenth hold is mistyped. The
@@ -30,41 +31,31 @@ awk -v n="$n" '
 line="<line number='1' sku='S' quantity='$((n * 2))' unit='piece' origin='MX'/>"
 echo "<invoice id='I'>$line</invoice>" > invoice.xml
 
-# Takes the exit code to expect, and what a second record has.
-try() {
-  echo "<repacking id='S'>$2</repacking>" > more.xml
-  rm -rf lists
-  code=0
-  timeout 60 "$PROGRAM" --out lists ./*.xml > printed 2>&1 || code=$?
-  [ "$code" = "$1" ] || { echo "$2: exit code $code, not $1: $(head -3 printed)"; exit 1; }
-}
+# Takes what a second record has.
+write_more() { echo "<repacking id='S'>$1</repacking>" > more.xml; }
 
-# Takes how many printed lines should match, and the pattern.
-expect() {
-  found=$(grep -c "$2" printed || true)
-  [ "$found" = "$1" ] || { echo "$found lines have '$2', not $1"; exit 1; }
-}
-
-try 1 ''
-expect $((n - n / 10)) '^Held: pallet H.* 1 carton, 1 piece, including 1 invoiced piece (exam)$'
-expect $((n / 10)) '^Held: pallet h.* 0 cartons, 0 pieces (exam)$'
-expect $((n / 10)) '^LEFT AT THE DOCK: pallet H[0-9]*0 '
-expect $((n / 10)) '^LEFT AT THE DOCK'
-expect $((n / 10)) '^UNKNOWN HOLD: pallet h'
-expect $((n / 10)) '^UNKNOWN HOLD'
+write_more ''
+run_on_all 1
+expect_lines $((n - n / 10)) '^Held: pallet H.* 1 carton, 1 piece, including 1 invoiced piece (exam)$'
+expect_lines $((n / 10)) '^Held: pallet h.* 0 cartons, 0 pieces (exam)$'
+expect_lines $((n / 10)) '^LEFT AT THE DOCK: pallet H[0-9]*0 '
+expect_lines $((n / 10)) '^LEFT AT THE DOCK'
+expect_lines $((n / 10)) '^UNKNOWN HOLD: pallet h'
+expect_lines $((n / 10)) '^UNKNOWN HOLD'
 awk '/^Held/ { print $3 }' printed | LC_ALL=C sort -cu
 
-try 2 "<hold pallet='h0' reason='exam'/>"
-expect 1 'more.xml:1: a hold on pallet h0 already appears at .*holds.xml:2$'
-[ ! -e lists ]
+write_more "<hold pallet='h0' reason='exam'/>"
+run_on_all 2
+expect_lines 1 'more.xml:1: a hold on pallet h0 already appears at .*holds.xml:2$' errors
 
-try 2 "<hold pallet='S$((n - 1))' reason='exam'/>"
-expect 1 "more.xml:1: pallet S$((n - 1)) is held, but trailer T lists it"
-[ ! -e lists ]
+write_more "<hold pallet='S$((n - 1))' reason='exam'/>"
+run_on_all 2
+expect_lines 1 "more.xml:1: pallet S$((n - 1)) is held, but trailer T lists it" errors
 
 # Every hold is mistyped.
 sed 's/pallet="H/pallet="h/' holds.xml > mistyped
 mv mistyped holds.xml
-try 1 ''
-expect "$n" '^UNKNOWN HOLD: pallet h'
+write_more ''
+run_on_all 1
+expect_lines "$n" '^UNKNOWN HOLD: pallet h'
 awk '/^UNKNOWN HOLD/ { print $4 }' printed | LC_ALL=C sort -cu

@@ -2,6 +2,7 @@
 # Runs the built program, $PROGRAM, on far more than a day's freight. Every carton is moved, and all
 # of them compete for the lines of one invoice and SKU, so any quadratic step would take minutes.
 set -eu
+. "$(dirname "$0")/helpers.sh"
 cartons=${CARTONS:-100000}  # a multiple of 1,000
 
 # Each pallet has 50 cartons of 10 bolts, and every tenth carton is from another country.
@@ -41,17 +42,12 @@ awk -v n="$cartons" 'BEGIN {
   }
 }' > repacking.xml
 
-expect() { [ "$2" -eq "$3" ] || { echo "$1: got $2, not $3"; exit 1; }; }
-
-code=0
-"$PROGRAM" --out lists ./*.xml > printed || code=$?
-expect 'exit code' "$code" 1
-
+run_on_all 1
 cat lists/trailer-*.txt lists/dock.txt > all
-expect 'carton rows' "$(grep -c '^OUT' all)" "$cartons"
-expect 'different cartons' "$(awk '/^OUT/ { print $2 }' all | sort -u | wc -l)" "$cartons"
-expect 'cartons at the dock' "$(grep -c '^OUT' lists/dock.txt)" $((cartons / 5))
-expect 'pieces' "$(awk '/^I / { total += $5 } END { printf "%d", total }' all)" $((cartons * 10))
-expect 'mismatches' "$(grep -c '^ORIGIN MISMATCH' printed)" $((cartons / 10))
-expect 'pallets left' "$(grep -c '^LEFT AT THE DOCK' printed)" 200
-expect 'other flags' "$(grep -cE '^(SHORTAGE|SURPLUS|EMPTY)' printed)" 0
+expect_lines "$cartons" '^OUT' all
+expect_count 'different cartons' "$cartons" "$(awk '/^OUT/ { print $2 }' all | sort -u | wc -l)"
+expect_lines $((cartons / 5)) '^OUT' lists/dock.txt
+expect_count pieces $((cartons * 10)) "$(awk '/^I / { total += $5 } END { printf "%d", total }' all)"
+expect_lines $((cartons / 10)) '^ORIGIN MISMATCH'
+expect_lines 200 '^LEFT AT THE DOCK'
+for flag in SHORTAGE SURPLUS EMPTY; do expect_lines 0 "^$flag"; done

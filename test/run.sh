@@ -2,44 +2,38 @@
 # Runs the built program, $PROGRAM, on the example. It starts in an empty folder.
 set -eu
 here=$(dirname "$0")
+. "$here/helpers.sh"
 
-# Runs the program on the example, saves what it prints, and checks its exit code.
-expect_exit() {
-  expected=$1
-  shift
-  code=0
-  "$PROGRAM" "$@" "$here"/../example/*.xml > printed 2> errors || code=$?
-  [ "$code" = "$expected" ] || { echo "$*: exit code $code, not $expected: $(cat errors)"; exit 1; }
-}
+run_on_example() { run "$@" "$here"/../example/*.xml; }
 
-expect_exit 1 --out lists
+run_on_example 1 --out lists
 diff -r "$here/expected" lists
 diff "$here/expected/report.txt" printed
 
 # A folder may be used if it's empty, but not if it has files.
 mkdir empty
-expect_exit 1 --out empty/
+run_on_example 1 --out empty/
 diff -r "$here/expected" empty
-expect_exit 3 --out lists
+run_on_example 3 --out lists
 diff -r "$here/expected" lists
 
 printf '<invoice id="X">\n<line>\n</invoice>\n' > broken.xml
-expect_exit 2 --out none broken.xml
+run_on_example 2 --out none broken.xml
 [ "$(cat errors)" = 'loadmatch: broken.xml:3: element <line> closed by </invoice>' ]
 [ ! -e none ]
 
 # The folder can't be a link, and its parent has to exist.
 mkdir target
 ln -s target link
-expect_exit 3 --out link
+run_on_example 3 --out link
 rmdir target
-expect_exit 3 --out absent/lists
+run_on_example 3 --out absent/lists
 [ ! -e absent ]
 
 # A report that can't be printed is an error, though the lists are saved.
 if [ -c /dev/full ]; then
   ln -sf /dev/full printed
-  expect_exit 3 --out unprinted
+  run_on_example 3 --out unprinted
   rm printed
   diff -r "$here/expected" unprinted
 fi

@@ -2,30 +2,33 @@
 # Runs the built program, $PROGRAM, on 100,000 moves of one carton at one instant. A search of their
 # orders would never end, and a quadratic step would take minutes.
 set -eu
+. "$(dirname "$0")/helpers.sh"
 
 cat > notice.xml <<'XML'
 <shipping-notice id="N" invoice="I"><pallet id="P0"><carton id="C"/></pallet></shipping-notice>
 XML
 echo '<trailer id="T"><pallet id="OUT"/></trailer>' > trailer.xml
 
-# Takes the exit code to expect, and awk code that writes the moves.
-try() {
+# Takes awk code that writes the moves.
+write_moves() {
+  shape=$1
   awk -v n=100000 '
     function move(from, to) {
       printf "<move at=\"2027-01-07T14:00:00Z\" carton=\"C\" from=\"%s\" to=\"%s\"/>\n", from, to
     }
-    BEGIN { print "<repacking id=\"R\">"; '"$2"'; print "</repacking>" }' > moves.xml
+    BEGIN { print "<repacking id=\"R\">"; '"$shape"'; print "</repacking>" }' > moves.xml
+}
 
-  rm -rf lists
-  code=0
-  timeout 60 "$PROGRAM" --out lists ./*.xml > printed 2> errors || code=$?
-  [ "$code" = "$1" ] || { echo "$2: exit code $code, not $1: $(cat errors)"; exit 1; }
-  if [ "$1" = 0 ]; then
-    grep -qx 'Trailer T: 1 pallet, 1 carton, 0 pieces' printed
-  else
-    grep -q 'moves.xml:[0-9]*: carton C was on pallet .* at that time, not on ' errors
-    [ ! -e lists ]
-  fi
+expect_accepted() {
+  write_moves "$1"
+  run_on_all 0
+  expect_lines 1 '^Trailer T: 1 pallet, 1 carton, 0 pieces$'
+}
+
+expect_refused() {
+  write_moves "$1"
+  run_on_all 2
+  expect_lines 1 'moves.xml:[0-9]*: carton C was on pallet .* at that time, not on ' errors
 }
 
 scattered='for (i = 0; i < n; i++) {
@@ -35,9 +38,9 @@ scattered='for (i = 0; i < n; i++) {
 round_trips='for (i = 1; i <= n / 2; i++) { move("P" i, "P0"); move("P0", "P" i) }'
 leave='move("P0", "OUT")'
 
-try 0 "$scattered"
-try 0 "$leave; $round_trips"
-try 0 "$round_trips; $leave"
-try 2 "$scattered; move(\"P500\", \"P501\")"
-try 2 "$round_trips; $leave; move(\"X\", \"Y\"); move(\"Y\", \"X\")"
-try 2 "for (i = 0; i < n; i++) $leave"
+expect_accepted "$scattered"
+expect_accepted "$leave; $round_trips"
+expect_accepted "$round_trips; $leave"
+expect_refused "$scattered; move(\"P500\", \"P501\")"
+expect_refused "$round_trips; $leave; move(\"X\", \"Y\"); move(\"Y\", \"X\")"
+expect_refused "for (i = 0; i < n; i++) $leave"

@@ -2,15 +2,16 @@
 # Runs the built program, $PROGRAM, on 100,000 transfers in several shapes. In each of them, some
 # step would take minutes if it were quadratic.
 set -eu
+. "$(dirname "$0")/helpers.sh"
 n=${TRANSFERS:-100000}  # even
 
 echo '<trailer id="T"><pallet id="P"/></trailer>' > trailer.xml
 
-# Takes the exit code to expect, and awk code to run for each i below n. That code puts items in the
-# carton C, gives the size of a box on the notice and on the record, starts cartons, and transfers
-# pieces at so many microseconds past the hour.
-try() {
-  shape=$2
+# Takes awk code to run for each i below n. That code puts items in the carton C, gives the size of a
+# box on the notice and on the record, starts cartons, and transfers pieces at so many microseconds
+# past the hour.
+write_transfers() {
+  shape=$1
   awk -v n="$n" '
     function goods(sku, quantity, invoice, unit) {
       return "sku=\"" sku "\" quantity=\"" quantity "\" unit=\"" (unit == "" ? "piece" : unit) \
@@ -36,59 +37,55 @@ try() {
       for (sku in boxes) print pack(sku, boxes[sku]) > "notice.xml"
       print "</shipping-notice>" > "notice.xml"
     }' > repacking.xml
-
-  rm -rf lists
-  code=0
-  timeout 60 "$PROGRAM" --out lists ./*.xml > printed 2>&1 || code=$?
-  [ "$code" = "$1" ] || { echo "$shape: exit code $code, not $1: $(head -3 printed)"; exit 1; }
-}
-
-# Takes how many printed lines should match, and the pattern.
-expect() {
-  found=$(grep -c "$2" printed || true)
-  [ "$found" = "$1" ] || { echo "$shape: $found lines have '$2', not $1"; exit 1; }
 }
 
 # Each SKU goes to a new carton of its own, at one instant.
-try 1 'item(goods("S" i, 3)); start("X" i); transfer(0, "C", "X" i, goods("S" i, 1))'
-expect "$n" '^Repacked: carton C .* holds 2 pieces .*(was 3)'
-expect "$n" '^Repacked: carton X.* holds 1 piece .*(was 0)'
+write_transfers 'item(goods("S" i, 3)); start("X" i); transfer(0, "C", "X" i, goods("S" i, 1))'
+run_on_all 1
+expect_lines "$n" '^Repacked: carton C .* holds 2 pieces .*(was 3)'
+expect_lines "$n" '^Repacked: carton X.* holds 1 piece .*(was 0)'
 
 # Like items leave one at a time, and are written last first.
-try 1 'item(goods("S", 1)); transfer(n - 1 - i, "C", "D", goods("S", 1))'
-expect 2 '^Repacked'
-expect 1 '^Repacked: carton C .* holds 0 pieces'
+write_transfers 'item(goods("S", 1)); transfer(n - 1 - i, "C", "D", goods("S", 1))'
+run_on_all 1
+expect_lines 2 '^Repacked'
+expect_lines 1 '^Repacked: carton C .* holds 0 pieces'
 
 # One SKU passes through D under one invoice after another, which D's transfers leave out.
-try 1 'item(goods("S", 1, "I" i))
+write_transfers 'item(goods("S", 1, "I" i))
   if (i % 2) transfer(i, "D", "C", goods("S", 1)); else transfer(i, "C", "D", goods("S", 1, "I" i))'
-expect 0 '^Repacked'
-expect "$n" '^SURPLUS: 1 piece .*carton C)'
+run_on_all 1
+expect_lines 0 '^Repacked'
+expect_lines "$n" '^SURPLUS: 1 piece .*carton C)'
 
 # One piece passes through every carton at one instant.
-try 1 'if (i == 0) item(goods("S", 1))
+write_transfers 'if (i == 0) item(goods("S", 1))
   start("X" i); transfer(0, i + 1 < n ? "X" (i + 1) : "C", "X" i, goods("S", 1, "I"))'
-expect 2 '^Repacked'
-expect 1 '^Repacked: carton X0 .* holds 1 piece'
+run_on_all 1
+expect_lines 2 '^Repacked'
+expect_lines 1 '^Repacked: carton X0 .* holds 1 piece'
 
 # Every transfer is the same.
-try 1 'item(goods("S", 1)); transfer(0, "C", "D", goods("S", 1))'
-expect 1 '^REPEATED TRANSFER'
+write_transfers 'item(goods("S", 1)); transfer(0, "C", "D", goods("S", 1))'
+run_on_all 1
+expect_lines 1 '^REPEATED TRANSFER'
 tr -d , < printed | grep -q "^REPEATED TRANSFER: 1 piece .* counted $n times$"
 
 # Every transfer is given twice, far apart.
-try 1 'item(goods("S" i % (n / 2), 1)); transfer(0, "C", "D", goods("S" i % (n / 2), 1))'
-expect $((n / 2)) '^REPEATED TRANSFER: 1 piece .* counted 2 times$'
+write_transfers 'item(goods("S" i % (n / 2), 1)); transfer(0, "C", "D", goods("S" i % (n / 2), 1))'
+run_on_all 1
+expect_lines $((n / 2)) '^REPEATED TRANSFER: 1 piece .* counted 2 times$'
 grep '^REPEATED TRANSFER' printed | LC_ALL=C sort -cu
 
 # Each SKU leaves in a box of its own, and the last one has another size on the record.
-try 2 'box("S" i, 3, i + 1 < n ? 3 : 2)
+write_transfers 'box("S" i, 3, i + 1 < n ? 3 : 2)
   item(goods("S" i, 3)); transfer(0, "C", "D", goods("S" i, 1, "I", "box"))'
-expect 1 "repacking.xml:$((2 * n + 1)): a box of S$((n - 1)) is 2 pieces here, but 3 pieces "
-[ ! -e lists ]
+run_on_all 2
+expect_lines 1 \
+  "repacking.xml:$((2 * n + 1)): a box of S$((n - 1)) is 2 pieces here, but 3 pieces " errors
 
 # The largest quantity goes out many times, and all but one piece comes back.
-try 2 'if (i < n / 2) transfer(0, "C", "D", goods("S", "9223372036854775807", "I"))
+write_transfers 'if (i < n / 2) transfer(0, "C", "D", goods("S", "9223372036854775807", "I"))
   else transfer(0, "D", "C", goods("S", "922337203685477580" (i + 1 < n ? 7 : 6), "I"))'
-expect 1 'repacking.xml:2: carton C lacks 1 piece of S '
-[ ! -e lists ]
+run_on_all 2
+expect_lines 1 'repacking.xml:2: carton C lacks 1 piece of S ' errors
