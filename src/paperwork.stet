@@ -1,6 +1,6 @@
 // Gathers a run's documents, in an order that doesn't depend on how the files were named.
 import ./dock { Move }
-import ./documents { Document, InvoiceLine, Pallet }
+import ./documents { Document, InvoiceLine, Notice, Pallet }
 import ./freight { Carton, pieces_in }
 import ./holding { Hold }
 import ./loading { Trailer }
@@ -122,18 +122,15 @@ fn Paperwork.joined(take documents: List<Document>) -> Paperwork {
 
   var paperwork = Paperwork {}
   for done, document in take documents {
+    // The prover doesn't always find these two by itself.
+    invariant paperwork.pallets == (old documents)[..done].flat_map(pallet_ids_on)
+    invariant paperwork.cartons == (old documents)[..done].flat_map(cartons_on)
     invariant if has_unique_notices(old documents) {
       are_sizes_on(paperwork.sizes, (old documents)[..done])
     }
 
     match take document.contents {
-      :notice(notice) => {
-        paperwork.sizes[document.id] = notice.sizes
-        for pallet in take notice.pallets {
-          paperwork.pallets.push(pallet.id)
-          paperwork.cartons.append(pallet.cartons)
-        }
-      }
+      :notice(notice) => paperwork.add_notice(document.id, notice)
       :invoice(lines) => paperwork.lines.append(lines)
       :repacking(record) => {
         paperwork.cartons.append(record.new_cartons)
@@ -146,6 +143,17 @@ fn Paperwork.joined(take documents: List<Document>) -> Paperwork {
   }
 
   paperwork
+}
+
+fn Paperwork.add_notice(edit self, id: Str, take notice: Notice) {
+  claim @pallets == old @pallets + (old notice).pallets.map(pallet => pallet.id)
+  claim @cartons == old @cartons + (old notice).pallets.flat_map(pallet => pallet.cartons)
+
+  @sizes[id] = notice.sizes
+  for pallet in take notice.pallets {
+    @pallets.push(pallet.id)
+    @cartons.append(pallet.cartons)
+  }
 }
 
 spec fn pallets_on(document: Document) -> [Pallet] {
