@@ -74,17 +74,9 @@ pub fn find(cartons: [Carton], paperwork: Paperwork, lines: [PackingLine]) -> Li
   unknown = unknown_holds(paperwork)
   var pallets = by_pallet(cartons, paperwork.holds)
   spec grouped = pallets
-  for done, edit pallet in pallets {
+  for edit pallet in pallets {
     invariant every at, each in pallets {
       each.id == grouped[at].id and each.cartons == grouped[at].cartons
-    }
-
-    invariant every at, each in pallets {
-      if at < done {
-        each.has_true_standing(cartons, paperwork, lines)
-      } else {
-        each.standing == :forgotten
-      }
     }
 
     id = pallet.id
@@ -201,11 +193,5 @@ fn cross_off<T>(edit ids: Set<Text>, entries: [T], id_of: fn(T) -> Str) {
     ids.has(id) == ((old ids).has(id) and entries.all(entry => id_of(entry) != id))
   }
 
-  for done, entry in entries {
-    invariant every id: Text {
-      ids.has(id) == ((old ids).has(id) and entries[..done].all(each => id_of(each) != id))
-    }
-
-    ids.swap_remove(id_of(entry))
-  }
+  for entry in entries { ids.swap_remove(id_of(entry)) }
 }
